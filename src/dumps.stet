@@ -11,6 +11,10 @@ pub fn add_routes(edit router: http.Router<Text>) {
   router.with(http.Options { max_body: dump.max_length }, group => {
     group.write("POST /dumps", upload)
   })
+
+  router.read("GET /dumps", list)
+  router.read("GET /dumps/:id", show)
+  router.read("GET /dumps/:id/file", download)
 }
 
 data DumpView {
@@ -35,11 +39,13 @@ pub fn label_in(field: Str, typed: Str) -> Label {
   error.check_field(field, dump.read_label(typed), "must be 1 to 100 printable ASCII characters")
 }
 
+fn optional_label_in(field: Str, typed: Text?) -> Label? { label_in(field, try typed) }
+
 data Labels is http.Query { model: Text, condition: Condition, serial: Text? }
 
 fn upload(caller: SignedIn<Text>, request: Request, labels: Labels, body: http.Body) -> Response {
   model = label_in("model", labels.model)
-  serial: Label? = if labels.serial is some(typed) { label_in("serial", typed) } else { none }
+  serial = optional_label_in("serial", labels.serial)
   length = Length.of(body.bytes.size) else fail error.bad_request("the dump is empty")
   sha256 = dump.checksum(body.bytes)
 
@@ -55,7 +61,47 @@ fn upload(caller: SignedIn<Text>, request: Request, labels: Labels, body: http.B
       saved_at: tx.now,
     }
 
-    state.dumps.insert(id, new)
+    state.add_dump(id, new, body.bytes)
     Created(view(id, new)).respond()
   })
+}
+
+type PageSize = Int where 1 <= it <= 200
+
+data Wanted is http.Query {
+  model: Text?,
+  condition: Condition?,
+  from: Text = "",
+  limit: PageSize = 50,
+}
+
+data DumpPage { dumps: List<DumpView>, next: Text? }
+DumpPage is Json { writes_null = true }
+
+fn list(_: SignedIn<Text>, request: Request, wanted: Wanted) -> DumpPage {
+  model = optional_label_in("model", wanted.model)
+  database.read(request, state => {
+    page = if model is some(name) {
+      rows = state.dumps.all_with_key(it => it.model, name).reversed()
+      rows.page(wanted.from, wanted.limit, (id, saved) => wanted.view_if_match(id, saved))
+    } else {
+      rows = state.dumps.all().reversed()
+      rows.page(wanted.from, wanted.limit, (id, saved) => wanted.view_if_match(id, saved))
+    }
+
+    DumpPage { dumps: page.items, next: page.next }
+  })
+}
+
+fn Wanted.view_if_match(self, id: Str, saved: Dump) -> DumpView? {
+  if @condition is none or @condition == saved.condition { view(id, saved) } else { none }
+}
+
+fn show(_: SignedIn<Text>, request: Request, id: Str) -> DumpView {
+  database.read(request, state => view(id, error.found(state.dumps.get(id))))
+}
+
+fn download(_: SignedIn<Text>, request: Request, id: Str) -> Response {
+  bytes = database.read(request, state => error.found(state.contents.get(id)))
+  http.user_file_download("application/octet-stream", "{id}.bin", bytes)
 }

@@ -1,7 +1,8 @@
 // These tests run the real server on a simulated network, disk and clock.
+import tasks
 import server/access_test { Customer }
 import server/request_search
-import server/scenarios { Reply, TestClient, anonymous, as_user }
+import server/scenarios { Reply, TestClient, anonymous, as_user, power_loss, start }
 
 fn with_server(scene: fn()) { scenarios.run(main, scene) }
 
@@ -35,6 +36,75 @@ test "a dump needs a model, a condition and some bytes" with scenarios {
     expect upload(ann, "model=m&condition=healthy&serial=%00", "abc").text_at("field") == "serial"
     expect upload(ann, "model=m&condition=healthy", "").status() == 400
     expect upload(anonymous(), "model=m&condition=healthy", "abc").status() == 401
+  })
+}
+
+// Uploads a dump of the model that most tests use, and returns its id.
+fn save(client: TestClient, condition: Str, bytes: [u8]) -> Text {
+  saved = upload(client, "model=wm-100&condition={condition}", bytes)
+  expect saved.status() == 201
+  saved.text_at("id")
+}
+
+fn file(client: TestClient, id: Str) -> List<u8> {
+  reply = client.get("/dumps/{id}/file")
+  expect reply.status() == 200
+  reply.bytes()
+}
+
+test "a dump comes back byte for byte after a power loss" with scenarios {
+  with_server(() => {
+    ann = hire("ann")
+    every_byte = List.filled_by(256, at => u8(at))
+    id = save(ann, "damaged", every_byte)
+
+    power_loss()
+    start([])
+    expect file(ann, id) == every_byte
+    expect ann.get("/dumps/{id}").text_at("condition") == "damaged"
+    expect ann.call(each("PUT", "PATCH", "DELETE"), "/dumps/{id}", "").status() == 405
+    expect ann.get("/dumps/nothing").status() == 404
+    expect ann.get("/dumps/nothing/file").status() == 404
+  })
+}
+
+test "dumps are listed newest first, by model and condition" with scenarios {
+  with_server(() => {
+    ann = hire("ann")
+    (first, second) = (save(ann, "healthy", "a"), save(ann, "damaged", "b"))
+    other = upload(ann, "model=dw-7&condition=healthy", "c").text_at("id")
+    expect ids_in(ann.get("/dumps")) == [other, second, first]
+    expect ids_in(ann.get("/dumps?condition=healthy")) == [other, first]
+    expect ids_in(ann.get("/dumps?model=Wm-100&condition=healthy")) == [first]
+
+    page = ann.get("/dumps?model=wm-100&limit=1")
+    expect ids_in(page) == [second]
+    expect ids_in(ann.get("/dumps?model=wm-100&from={page.text_at("next")}")) == [first]
+  })
+}
+
+fn ids_in(page: Reply) -> List<Text> {
+  List.filled_by(page.int_at("dumps.size"), at => page.text_at("dumps.{at}.id"))
+}
+
+fn upload_with_key(client: TestClient, key: Int) -> Reply {
+  upload(client.with_header("idempotency-key", "{key}"), "model=m&condition=healthy", "dump {key}")
+}
+
+test "whatever fails, an acknowledged dump is kept and a retry doesn't save it twice"
+    with scenarios {
+  with_server(() => {
+    ann = hire("ann")
+    replies = simulate(() => tasks.map_index(2, key => upload_with_key(ann, key)))
+    for key, reply in replies {
+      if reply.end is :status(201) { expect file(ann, reply.text_at("id")) == "dump {key}".bytes }
+    }
+
+    for key in 0..2 {
+      expect file(ann, upload_with_key(ann, key).text_at("id")) == "dump {key}".bytes
+    }
+
+    expect ann.get("/dumps").int_at("dumps.size") == 2
   })
 }
 

@@ -3,21 +3,47 @@ import server/saved_state { Tx }
 import server/store
 import ./dump { Dump }
 
+pub data DumpIndexes { model: store.Index<Text> }
+
+pub DumpIndexes is store.Indexes<Text, Dump> {
+  fn add_keys(edit self, _id: Text, saved: Dump) { @model.add(saved.model) }
+}
+
 // Everyone in the shop may see every row. A dump's key is its id, and ids are in the order of
 // saving.
-pub type State { pub dumps: store.Table<Text, Dump> = store.Table() }
+pub type State {
+  pub dumps: store.Table<Text, Dump, store.InMemory, DumpIndexes> = store.Table(),
+  // Each dump's bytes, by the same id.
+  pub contents: store.Table<Text, List<u8>, store.OnDisk> = store.Table(),
+}
+
 pub State is store.Tables
 
 pub const database = saved_state.Database<State>.new()
+
+// A dump's labels and its bytes are always saved together, by this.
+pub fn State.add_dump(edit self, id: Str, take labels: Dump, take bytes: List<u8>) {
+  require bytes.size == labels.length
+
+  @dumps.insert(id, labels)
+  @contents.insert(id, bytes)
+}
+
+pub fn State.bytes_of(self, id: Str) -> List<u8> {
+  @contents.get(id) else panic("every dump has its bytes")
+}
 
 pub State is saved_state.Stored {
   keeps_members = true
 
   fn rules(before: State, after: State, edit tx: Tx) {
     // A new table won't compile until it's listed here.
-    State { dumps } = after
+    State { dumps, contents } = after
 
     labels_stay = dumps.all_old_rows(before.dumps, _ => false)
     tx.guard_rule("a dump's labels never change", labels_stay)
+
+    bytes_stay = contents.all_old_rows(before.contents, _ => false)
+    tx.guard_rule("a dump's bytes never change", bytes_stay)
   }
 }

@@ -17,18 +17,25 @@ fn sample(condition: Condition) -> Dump {
 // Returns the rule that this edit breaks, in a shop that has a healthy dump and a damaged one.
 fn broken_rule(make_edit: fn(edit State)) -> Text? {
   var before = State {}
-  before.dumps.insert("healthy", sample(:healthy))
-  before.dumps.insert("damaged", sample(:damaged))
+  before.add_dump("healthy", sample(:healthy), [1, 2])
+  before.add_dump("damaged", sample(:damaged), [3, 4])
 
   var after = copy before, tx = saved_state.fake_tx("ann", Moment.epoch())
   make_edit(edit after)
   saved_state.run_rules(before, after, edit tx)
-  (tx.broken_rule?.text()).map(line => copy Str(line))
+  broken = try tx.broken_rule
+  "{broken.text()}"
 }
 
 test "a dump's labels never change" {
   rule = "a dump's labels never change"
-  expect broken_rule(state => state.dumps.insert("new", sample(:healthy))) is none
+  expect broken_rule(state => state.add_dump("new", sample(:healthy), [1, 2])) is none
   expect broken_rule(state => state.dumps.put("damaged", sample(:healthy))) == rule
   expect broken_rule(state => state.dumps.remove("damaged")) == rule
+}
+
+test "a dump's bytes never change" {
+  rule = "a dump's bytes never change"
+  expect broken_rule(state => state.contents.put("damaged", [3, 5])) == rule
+  expect broken_rule(state => state.contents.remove("damaged")) == rule
 }
