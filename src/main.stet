@@ -11,6 +11,7 @@ import server/saved_state
 import server/saved_state_disk
 import ./accounts
 import ./dumps
+import ./roles { Role }
 import ./state { database }
 
 fn add_routes(edit router: http.Router<Text>) {
@@ -31,12 +32,14 @@ fn main() {
 
   http_config = http.Config {
     max_body: 65_536,
-    logged_params: ["id"],  // The log shows each write's :id, so it mustn't be a secret.
+    staff_role: Role.senior.rank,  // So a route that takes `Staff` is for seniors and the owner.
+    logged_params: ["id"],         // The log shows each write's :id, so it mustn't be a secret.
   }
 
   // Check the settings first, since opening the data may upgrade it, and that can't be undone.
   http_config.validate(host)
   with saved_state.Store = saved_state_disk.open(database) {
+    members.add_admin_from_env("OWNER_NAME", "OWNER_PASSWORD", database, role: Role.owner.rank)
     cores.each(config.core_count(port), _ => {
       http.serve(
         host,

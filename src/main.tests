@@ -1,13 +1,76 @@
 // These tests run the real server on a simulated network, disk and clock.
+import json
 import tasks
 import server/access_test { Customer }
 import server/request_search
 import server/scenarios { Reply, TestClient, anonymous, as_user, power_loss, start }
 
-fn with_server(scene: fn()) { scenarios.run(main, scene) }
+fn with_server(scene: fn()) {
+  scenarios.run(main, settings: ["OWNER_NAME=owner", "OWNER_PASSWORD=owner password"], scene)
+}
 
-fn hire(name: Str) -> TestClient {
-  as_user(name).with_login(anonymous().post("/join", "name={name}&password={name}+password", :form))
+fn try_login(name: Str, password: Str) -> Reply {
+  anonymous().post("/login", json.object().put("name", name).put("password", password).finish())
+}
+
+fn log_in(name: Str) -> TestClient { as_user(name).with_login(try_login(name, "{name} password")) }
+
+fn id_of(name: Str) -> Text { try_login(name, "{name} password").text_at("id") }
+
+fn add_account(client: TestClient, name: Str, role: Str) -> Reply {
+  account = json.object().put("name", name).put("password", "{name} password").put("role", role)
+  client.post("/technicians", account.finish())
+}
+
+fn hire(name: Str, role: Str = "technician") -> TestClient {
+  expect add_account(log_in("owner"), name, role).status() == 201
+  log_in(name)
+}
+
+test "only a senior adds people, and never above their own role" with scenarios {
+  with_server(() => {
+    (ann, sam) = (hire("ann"), hire("sam", "senior"))
+    expect add_account(anonymous(), "eve", "technician").status() == 401
+    expect add_account(ann, "eve", "technician").status() == 403
+    expect add_account(sam, "eve", "owner").status() == 403
+    expect add_account(sam, "ann", "technician").status() == 409
+    expect add_account(sam, "eve", "senior").status() == 201
+    expect try_login("eve", "eve password").text_at("role") == "senior"
+    expect sam.get("/technicians").int_at("technicians.size") == 4
+  })
+}
+
+test "a role can be changed, and a leaver loses access but their dumps stay" with scenarios {
+  with_server(() => {
+    (owner, ann, sam) = (log_in("owner"), hire("ann"), hire("sam", "senior"))
+    path = "/technicians/{id_of("ann")}"
+    id = save(ann, "healthy", "abc")
+    expect ann.put("{path}/role", `{"role":"senior"}`).status() == 403
+    expect sam.put("{path}/role", `{"role":"senior"}`).status() == 204
+    expect ann.get("/technicians").status() == 200
+
+    expect sam.delete(path).status() == 403
+    expect owner.delete(path).status() == 204
+    expect ann.get("/dumps").status() == 401
+    expect sam.get("/dumps/{id}").text_at("saved_by") == "ann"
+  })
+}
+
+fn change_password(client: TestClient, current: Str, next: Str) -> Reply {
+  client.put(
+    "/me/password",
+    json.object().put("old_password", current).put("password", next).finish(),
+  )
+}
+
+test "a technician replaces the password that they were given" with scenarios {
+  with_server(() => {
+    ann = hire("ann")
+    expect change_password(ann, "a wrong guess", "known only to her").status() == 403
+    expect change_password(ann, "ann password", "known only to her").status() == 200
+    expect try_login("ann", "ann password").status() == 401
+    expect try_login("ann", "known only to her").status() == 200
+  })
 }
 
 fn upload(client: TestClient, labels: Str, bytes: [u8]) -> Reply {
@@ -109,13 +172,21 @@ test "whatever fails, an acknowledged dump is kept and a retry doesn't save it t
 }
 
 fn set_up_shop(name: Str) -> Customer {
-  technician = hire(name)
+  (owner, senior, technician) =
+    (hire("{name}-owner", "owner"), hire("{name}-senior", "senior"), hire(name))
+  (leaver, leaver_id) = (hire("{name}-leaver"), id_of("{name}-leaver"))
+  _ = owner.put("/technicians/{leaver_id}/role", `{"role":"senior"}`)
+  _ = owner.delete("/technicians/{leaver_id}")
+  _ = change_password(hire("{name}-new"), "{name}-new password", "another password")
   _ = upload(technician, "model={name}&condition=healthy", "abc")
-  Customer { people: [technician] }
+  Customer {
+    people: [owner, senior, technician],
+    refused: [(technician, "/technicians/*"), (leaver, "/* except /login /healthz")],
+  }
 }
 
-// The shop's people share everything, so this tests what a stranger can do.
-test "no route is open to a stranger" with scenarios {
+// The shop's people share everything, so this tests strangers and roles.
+test "no route is open to a stranger, nor a senior's route to a technician" with scenarios {
   set_time_limit(5m)
   access_test.run(with_server, set_up_shop, [:shared("/*")])
 }
