@@ -32,6 +32,12 @@ pub data Dump {
   saved_at: Moment,
 }
 
+// Dumps are only comparable if they match in both of these, so each pair has its own map.
+pub data Layout { model: Label, length: Length }
+pub Layout is Ordered
+
+pub fn Dump.layout(self) -> Layout { Layout { model: @model, length: @length } }
+
 pub fn checksum(bytes: [u8]) -> Text { codec.hex(sha256.sha256(bytes)) }
 
 expect read_label(" wae28468gb/01\n") == "WAE28468GB/01"

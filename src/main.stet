@@ -11,12 +11,14 @@ import server/saved_state
 import server/saved_state_disk
 import ./accounts
 import ./dumps
+import ./maps
 import ./roles { Role }
 import ./state { database }
 
 fn add_routes(edit router: http.Router<Text>) {
   accounts.add_routes(edit router)
   dumps.add_routes(edit router)
+  maps.add_routes(edit router)
   router.health("/healthz", () => true)
 }
 

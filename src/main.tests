@@ -4,6 +4,7 @@ import tasks
 import server/access_test { Customer }
 import server/request_search
 import server/scenarios { Reply, TestClient, anonymous, as_user, power_loss, start }
+import ./dump
 
 fn with_server(scene: fn()) {
   scenarios.run(main, settings: ["OWNER_NAME=owner", "OWNER_PASSWORD=owner password"], scene)
@@ -168,6 +169,49 @@ test "whatever fails, an acknowledged dump is kept and a retry doesn't save it t
     }
 
     expect ann.get("/dumps").int_at("dumps.size") == 2
+  })
+}
+
+// Writes a reply's list of spans as "0..2 5..6".
+fn spans_at(reply: Reply, field: Str) -> Text {
+  List
+    .filled_by(reply.int_at("{field}.size"), at => {
+      "{reply.int_at("{field}.{at}.start")}..{reply.int_at("{field}.{at}.end")}"
+    })
+    .join(" ")
+}
+
+fn map_of(client: TestClient, length: Int) -> Text {
+  map = client.get("/maps/wm-100/{length}")
+  ["fixed", "unit", "unknown"].map(kind => "{kind} [{spans_at(map, kind)}]").join(" ")
+}
+
+test "a map is learned as healthy dumps arrive" with scenarios {
+  with_server(() => {
+    ann = hire("ann")
+    expect map_of(ann, 8) == "fixed [] unit [] unknown [0..8]"
+    _ = save(ann, "healthy", "AB11CDx.")
+    expect map_of(ann, 8) == "fixed [] unit [] unknown [0..8]"
+    _ = save(ann, "healthy", "AB22CDx.")
+    expect map_of(ann, 8) == "fixed [] unit [2..4] unknown [0..2 4..8]"
+    _ = save(ann, "healthy", "AB22CDx.")
+    expect map_of(ann, 8) == "fixed [] unit [2..4] unknown [0..2 4..8]"
+    _ = save(ann, "healthy", "AB31CDy.")
+    expect map_of(ann, 8) == "fixed [0..2 4..6 7..8] unit [2..4 6..7] unknown []"
+    expect ann.get("/maps/wm-100/8").int_at("boards") == 3
+  })
+}
+
+test "only healthy dumps of the same model and length are evidence" with scenarios {
+  with_server(() => {
+    ann = hire("ann")
+    id = save(ann, "healthy", "abc")
+    _ = [save(ann, "damaged", "xyz"), save(ann, "repaired", "uvw"), save(ann, "healthy", "wxyz")]
+    other = upload(ann, "model=wm-100/01&condition=healthy", "rst").text_at("id")
+    expect map_of(ann, 3) == "fixed [] unit [] unknown [0..3]"
+    expect ann.get("/maps/wm-100/3").json_at("evidence") == json.encode([id])
+    expect ann.get("/maps/wm-100%2F01/3").json_at("evidence") == json.encode([other])
+    expect ann.get("/maps/wm-100/{each(-1, 0, dump.max_length + 1)}").status() == 404
   })
 }
 

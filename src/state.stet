@@ -1,12 +1,15 @@
 // The stored data, and the rules that every change to it follows.
 import server/saved_state { Tx }
 import server/store
-import ./dump { Dump }
+import ./dump { Dump, Layout }
 
-pub data DumpIndexes { model: store.Index<Text> }
+pub data DumpIndexes { model: store.Index<Text>, healthy: store.Index<Layout> }
 
 pub DumpIndexes is store.Indexes<Text, Dump> {
-  fn add_keys(edit self, _id: Text, saved: Dump) { @model.add(saved.model) }
+  fn add_keys(edit self, _id: Text, saved: Dump) {
+    @model.add(saved.model)
+    if saved.condition is :healthy { @healthy.add(saved.layout()) }
+  }
 }
 
 // Everyone in the shop may see every row. A dump's key is its id, and ids are in the order of
@@ -27,6 +30,11 @@ pub fn State.add_dump(edit self, id: Str, take labels: Dump, take bytes: List<u8
 
   @dumps.insert(id, labels)
   @contents.insert(id, bytes)
+}
+
+// These two are for an id that came from a row.
+pub fn State.labels_of(self, id: Str) -> Dump {
+  @dumps.get(id) else panic("no dump is ever removed")
 }
 
 pub fn State.bytes_of(self, id: Str) -> List<u8> {

@@ -1,0 +1,37 @@
+// A map says what each byte of a model's dumps is. This module works one out from plain values.
+import ./spans { Span }
+
+// - `fixed`: it's the same on every board, so a donor can supply it.
+// - `unit`: it belongs to one board, as a calibration value does.
+// - `unknown`: there's too little evidence to say.
+pub type Kind = fixed | unit | unknown
+
+// One difference shows that a byte varies, but it takes this many boards to show that it doesn't.
+pub const enough_boards = 3
+
+// Marks each offset at which two dumps differ, and keeps the earlier marks.
+pub fn mark_differences(edit varies: [Bool], one: [u8], other: [u8]) {
+  require one.size == varies.size and other.size == varies.size
+  claim every at in 0..varies.size { varies[at] == ((old varies)[at] or one[at] != other[at]) }
+
+  for at in 0..varies.size { varies[at] = varies[at] or one[at] != other[at] }
+}
+
+pub fn judge(varies: Bool, boards: Int) -> Kind {
+  if varies { :unit } else if boards >= enough_boards { :fixed } else { :unknown }
+}
+
+pub fn spans_of(kinds: [Kind], wanted: Kind) -> List<Span> {
+  spans.of_marked(kinds.map(kind => kind == wanted))
+}
+
+expect judge(true, each(1, 2, 3)) == :unit
+expect judge(false, each(0, 1, 2)) == :unknown
+expect judge(false, each(3, 1000)) == :fixed
+
+test "a difference stays marked when a later dump agrees" {
+  var varies = List.filled(3, false)
+  mark_differences(edit varies, "abc", "xbc")
+  mark_differences(edit varies, "abc", "abx")
+  expect varies == [true, false, true]
+}
