@@ -12,6 +12,7 @@ import server/saved_state_disk
 import ./accounts
 import ./dumps
 import ./maps
+import ./repairs
 import ./roles { Role }
 import ./state { database }
 
@@ -19,6 +20,7 @@ fn add_routes(edit router: http.Router<Text>) {
   accounts.add_routes(edit router)
   dumps.add_routes(edit router)
   maps.add_routes(edit router)
+  repairs.add_routes(edit router)
   router.health("/healthz", () => true)
 }
 

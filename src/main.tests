@@ -215,6 +215,77 @@ test "only healthy dumps of the same model and length are evidence" with scenari
   })
 }
 
+fn repair(client: TestClient, damaged: Str, donor: Str? = none) -> Reply {
+  var body = json.object().put("damaged", damaged)
+  if donor is some(id) { body = body.put("donor", id) }
+  client.post("/repairs", body.finish())
+}
+
+// These differ at offsets 2, 3 and 6.
+fn save_three_boards(client: TestClient) -> List<Text> {
+  ["AB11CDx.", "AB22CDx.", "AB31CDy."].map(bytes => save(client, "healthy", bytes))
+}
+
+test "a repair keeps the customer's own bytes, and takes the rest from the donor" with scenarios {
+  with_server(() => {
+    ann = hire("ann")
+    healthy = save_three_boards(ann)
+    damaged = save(ann, "damaged", "??97C?z.")
+    made = repair(ann, damaged)
+    expect made.status() == 201
+    expect made.text_at("donor") == healthy[2] and made.int_at("boards") == 3
+    expect spans_at(made, "unit") == "2..4 6..7"
+    expect spans_at(made, "changed") == "0..2 5..6"
+    expect spans_at(made, "unjudged") == ""
+
+    power_loss()
+    start([])
+    expect ann.get(made.text_at("file")).body == "AB97CDz."
+    expect ann.get("/repairs/{made.text_at("id")}").body == made.body
+    expect ann.get("/repairs/{damaged}").status() == 404
+    expect file(ann, damaged) == "??97C?z.".bytes and file(ann, healthy[2]) == "AB31CDy.".bytes
+    expect repair(ann, damaged, healthy[0]).text_at("donor") == healthy[0]
+  })
+}
+
+test "with too little evidence, a repair lists what it left alone" with scenarios {
+  with_server(() => {
+    ann = hire("ann")
+    _ = [save(ann, "healthy", "AB11CDx."), save(ann, "healthy", "AB22CDx.")]
+    made = repair(ann, save(ann, "damaged", "??97C?z."))
+    expect spans_at(made, "unjudged") == "0..2 4..8" and spans_at(made, "changed") == ""
+    expect ann.get(made.text_at("file")).body == "??97C?z."
+  })
+}
+
+fn expect_conflict(reply: Reply, code: Str) {
+  expect reply.status() == 409 and reply.text_at("error") == code
+}
+
+test "a repair needs a damaged dump, and a healthy donor of its model and length" with scenarios {
+  with_server(() => {
+    ann = hire("ann")
+    (damaged, longer) = (save(ann, "damaged", "abc"), save(ann, "healthy", "abcd"))
+    other_model = upload(ann, "model=dw-7&condition=healthy", "abd").text_at("id")
+    expect_conflict(repair(ann, damaged), "no_donor")
+
+    healthy = save(ann, "healthy", "abe")
+    repaired = repair(ann, damaged).text_at("id")
+    for donor in [longer, other_model] {
+      expect_conflict(repair(ann, damaged, donor), "donor_mismatch")
+    }
+
+    for donor in [damaged, repaired] {
+      expect_conflict(repair(ann, damaged, donor), "donor_not_healthy")
+    }
+
+    for id in [healthy, repaired] { expect_conflict(repair(ann, id), "not_damaged") }
+    expect repair(ann, "nothing").status() == 404
+      and repair(ann, damaged, "nothing").status() == 404
+    expect ids_in(ann.get("/dumps?condition=repaired")) == [repaired]
+  })
+}
+
 fn set_up_shop(name: Str) -> Customer {
   (owner, senior, technician) =
     (hire("{name}-owner", "owner"), hire("{name}-senior", "senior"), hire(name))
@@ -222,7 +293,9 @@ fn set_up_shop(name: Str) -> Customer {
   _ = owner.put("/technicians/{leaver_id}/role", `{"role":"senior"}`)
   _ = owner.delete("/technicians/{leaver_id}")
   _ = change_password(hire("{name}-new"), "{name}-new password", "another password")
-  _ = upload(technician, "model={name}&condition=healthy", "abc")
+  donor = upload(technician, "model={name}&condition=healthy", "abc").text_at("id")
+  damaged = upload(technician, "model={name}&condition=damaged&serial={name}", "abd").text_at("id")
+  _ = repair(technician, damaged, donor)
   Customer {
     people: [owner, senior, technician],
     refused: [(technician, "/technicians/*"), (leaver, "/* except /login /healthz")],

@@ -2,6 +2,7 @@
 import server/saved_state { Tx }
 import server/store
 import ./dump { Dump, Layout }
+import ./graft { Findings }
 
 pub data DumpIndexes { model: store.Index<Text>, healthy: store.Index<Layout> }
 
@@ -12,12 +13,18 @@ pub DumpIndexes is store.Indexes<Text, Dump> {
   }
 }
 
+// How a repair file was made: the ids of its two dumps, and how many boards its map was learned
+// from.
+pub data Report { damaged: Text, donor: Text, boards: Int, findings: Findings }
+
 // Everyone in the shop may see every row. A dump's key is its id, and ids are in the order of
 // saving.
 pub type State {
   pub dumps: store.Table<Text, Dump, store.InMemory, DumpIndexes> = store.Table(),
   // Each dump's bytes, by the same id.
   pub contents: store.Table<Text, List<u8>, store.OnDisk> = store.Table(),
+  // A repair file is saved as a dump that's labeled `repaired`, and its report has the same id.
+  pub reports: store.Table<Text, Report, store.OnDisk> = store.Table(),
 }
 
 pub State is store.Tables
@@ -46,12 +53,26 @@ pub State is saved_state.Stored {
 
   fn rules(before: State, after: State, edit tx: Tx) {
     // A new table won't compile until it's listed here.
-    State { dumps, contents } = after
+    State { dumps, contents, reports } = after
 
     labels_stay = dumps.all_old_rows(before.dumps, _ => false)
     tx.guard_rule("a dump's labels never change", labels_stay)
 
     bytes_stay = contents.all_old_rows(before.contents, _ => false)
     tx.guard_rule("a dump's bytes never change", bytes_stay)
+
+    reports_stay = reports.all_old_rows(before.reports, _ => false)
+    tx.guard_rule("a repair's report never changes", reports_stay)
+
+    donors_match = reports.all_changes(before.reports, (_, _, new) => {
+      report = new else return true
+      customer = dumps.get(report.damaged) else return false
+      donor = dumps.get(report.donor) else return false
+      donor.condition is :healthy
+        and donor.model == customer.model
+        and donor.length == customer.length
+    })
+
+    tx.guard_rule("a donor is a healthy dump of the same model and length", donors_match)
   }
 }

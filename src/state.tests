@@ -14,11 +14,18 @@ fn sample(condition: Condition) -> Dump {
   }
 }
 
-// Returns the rule that this edit breaks, in a shop that has a healthy dump and a damaged one.
+fn add_repair(edit state: State, id: Str, donor: Str) {
+  findings = Findings { unit: [], unjudged: [], changed: [] }
+  state.add_dump(id, sample(:repaired), [1, 4])
+  state.reports.insert(id, Report { damaged: "damaged", donor, boards: 1, findings })
+}
+
+// Returns the rule that this edit breaks, in a shop that has one dump in each condition.
 fn broken_rule(make_edit: fn(edit State)) -> Text? {
   var before = State {}
   before.add_dump("healthy", sample(:healthy), [1, 2])
   before.add_dump("damaged", sample(:damaged), [3, 4])
+  add_repair(edit before, "repaired", donor: "healthy")
 
   var after = copy before, tx = saved_state.fake_tx("ann", Moment.epoch())
   make_edit(edit after)
@@ -38,4 +45,26 @@ test "a dump's bytes never change" {
   rule = "a dump's bytes never change"
   expect broken_rule(state => state.contents.put("damaged", [3, 5])) == rule
   expect broken_rule(state => state.contents.remove("damaged")) == rule
+}
+
+test "a repair's report never changes" {
+  expect broken_rule(state => state.reports.remove("repaired")) == "a repair's report never changes"
+}
+
+test "a donor is a healthy dump of the same model and length" {
+  rule = "a donor is a healthy dump of the same model and length"
+  expect broken_rule(state => add_repair(edit state, "new", donor: "healthy")) is none
+  for donor in ["damaged", "repaired", "nothing"] {
+    expect broken_rule(state => add_repair(edit state, "new", donor)) == rule
+  }
+
+  for other in [
+    Dump { ..sample(:healthy), model: "DW-7" },
+    Dump { ..sample(:healthy), length: 3 },
+  ] {
+    expect broken_rule(state => {
+      state.add_dump("other", other, List.filled(other.length, u8(0)))
+      add_repair(edit state, "new", donor: "other")
+    }) == rule
+  }
 }

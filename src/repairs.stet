@@ -1,0 +1,64 @@
+// The routes that make a repair and show its report.
+import error
+import json { Json }
+import server/http { Created, Reply, Request, Response, SignedIn }
+import server/verbs { Verbs }
+import ./accounts
+import ./dump { Dump }
+import ./graft { Findings }
+import ./repair
+import ./spans { Span }
+import ./state { database, Report }
+
+pub fn add_routes(edit router: http.Router<Text>) {
+  router.write("POST /repairs", create)
+  router.read("GET /repairs/:id", show)
+}
+
+data RepairView is Json {
+  id: Text,
+  file: Text,
+  damaged: Text,
+  donor: Text,
+  boards: Int,
+  unit: List<Span>,
+  unjudged: List<Span>,
+  changed: List<Span>,
+}
+
+fn view(id: Str, report: Report) -> RepairView {
+  Report { damaged, donor, boards, findings: Findings { unit, unjudged, changed } } = report
+  RepairView { id, file: "/dumps/{id}/file", damaged, donor, boards, unit, unjudged, changed }
+}
+
+data NewRepair is Json { damaged: Text, donor: Text? }
+
+fn create(caller: SignedIn<Text>, request: Request, new: NewRepair) -> Response {
+  // Learning a map reads all of its evidence, so it's done before the change, which others wait
+  // for.
+  draft = database.read(request, state => repair.draft(state, new.damaged, new.donor))
+  sha256 = dump.checksum(draft.bytes)
+
+  database.write(request, caller, (state, tx) => {
+    if not draft.is_current(state) {
+      fail error.conflict("the map changed meanwhile, so ask again", code: "map_changed")
+    }
+
+    id = tx.new_id()
+    labels = Dump {
+      ..draft.customer,
+      condition: :repaired,
+      sha256,
+      saved_by: accounts.name_of_caller(tx),
+      saved_at: tx.now,
+    }
+
+    state.add_dump(id, labels, draft.bytes)
+    state.reports.insert(id, draft.report)
+    Created(view(id, draft.report)).respond()
+  })
+}
+
+fn show(_: SignedIn<Text>, request: Request, id: Str) -> RepairView {
+  database.read(request, state => view(id, error.found(state.reports.get(id))))
+}
