@@ -61,6 +61,13 @@ fn upload(caller: SignedIn<Text>, request: Request, labels: Labels, body: http.B
       saved_at: tx.now,
     }
 
+    if new.condition is :healthy and state.comes_from_repair(new) {
+      fail error.conflict(
+        "this file or its board has been repaired, so label it repaired",
+        code: "repaired",
+      )
+    }
+
     state.add_dump(id, new, body.bytes)
     Created(view(id, new)).respond()
   })

@@ -286,6 +286,43 @@ test "a repair needs a damaged dump, and a healthy donor of its model and length
   })
 }
 
+test "a repair file isn't evidence, even if it's uploaded again" with scenarios {
+  with_server(() => {
+    ann = hire("ann")
+    _ = save_three_boards(ann)
+    before = ann.get("/maps/wm-100/8").body
+    repaired = file(ann, repair(ann, save(ann, "damaged", "??97C?z!")).text_at("id"))
+    for model in ["wm-100", "dw-7"] {
+      expect_conflict(upload(ann, "model={model}&condition=healthy", repaired), "repaired")
+    }
+
+    _ = [save(ann, "repaired", repaired), save(ann, "damaged", repaired)]
+    expect ann.get("/maps/wm-100/8").body == before
+  })
+}
+
+test "a repaired board isn't evidence, even after it has run" with scenarios {
+  with_server(() => {
+    ann = hire("ann")
+    _ = save_three_boards(ann)
+    damaged = upload(ann, "model=wm-100&condition=damaged&serial=s1", "??97C?z.").text_at("id")
+    expect repair(ann, damaged).status() == 201
+    expect_conflict(upload(ann, "model=wm-100&condition=healthy&serial=S1", "AB97CDq."), "repaired")
+    expect upload(ann, "model=wm-100&condition=healthy&serial=s2", "AB97CDq.").status() == 201
+    expect upload(ann, "model=dw-7&condition=healthy&serial=s1", "AB97CDq.").status() == 201
+  })
+}
+
+test "an original stays evidence when a repair turns out the same as it" with scenarios {
+  with_server(() => {
+    ann = hire("ann")
+    healthy = save_three_boards(ann)
+    expect file(ann, repair(ann, save(ann, "damaged", "??11CDx.")).text_at("id"))
+      == file(ann, healthy[0])
+    expect ann.get("/maps/wm-100/8").json_at("evidence") == json.encode(healthy)
+  })
+}
+
 fn set_up_shop(name: Str) -> Customer {
   (owner, senior, technician) =
     (hire("{name}-owner", "owner"), hire("{name}-senior", "senior"), hire(name))

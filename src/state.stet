@@ -4,12 +4,24 @@ import server/store
 import ./dump { Dump, Layout }
 import ./graft { Findings }
 
-pub data DumpIndexes { model: store.Index<Text>, healthy: store.Index<Layout> }
+pub data DumpIndexes {
+  model: store.Index<Text>,
+  healthy: store.Index<Layout>,
+  repaired_checksum: store.Index<Text>,
+  repaired_board: store.Index<(Text, Text)>,  // by model and serial
+}
 
 pub DumpIndexes is store.Indexes<Text, Dump> {
   fn add_keys(edit self, _id: Text, saved: Dump) {
     @model.add(saved.model)
-    if saved.condition is :healthy { @healthy.add(saved.layout()) }
+    match saved.condition {
+      :healthy => @healthy.add(saved.layout())
+      :damaged => {}
+      :repaired => {
+        @repaired_checksum.add(saved.sha256)
+        if saved.serial is some(serial) { @repaired_board.add((saved.model, serial)) }
+      }
+    }
   }
 }
 
@@ -48,6 +60,14 @@ pub fn State.bytes_of(self, id: Str) -> List<u8> {
   @contents.get(id) else panic("every dump has its bytes")
 }
 
+// Returns whether a dump is a copy of a repaired one, or was read from a board that has been
+// repaired. Its fixed bytes would be a donor's, so as evidence it would only confirm that donor.
+pub fn State.comes_from_repair(self, labels: Dump) -> Bool {
+  if @dumps.count_by(it => it.repaired_checksum, labels.sha256) > 0 { return true }
+  serial = labels.serial else return false
+  @dumps.count_by(it => it.repaired_board, (labels.model, serial)) > 0
+}
+
 pub State is saved_state.Stored {
   keeps_members = true
 
@@ -63,6 +83,17 @@ pub State is saved_state.Stored {
 
     reports_stay = reports.all_old_rows(before.reports, _ => false)
     tx.guard_rule("a repair's report never changes", reports_stay)
+
+    repairs_are_labeled =
+      reports.all_changes(before.reports, (id, _, _) => dumps.get(id)?.condition == :repaired)
+    tx.guard_rule("a repair file is labeled as repaired", repairs_are_labeled)
+
+    no_repair_is_healthy = dumps.all_changes(before.dumps, (_, _, new) => {
+      labels = new else return true
+      labels.condition is not :healthy or not before.comes_from_repair(labels)
+    })
+
+    tx.guard_rule("nothing that comes from a repair is saved as healthy", no_repair_is_healthy)
 
     donors_match = reports.all_changes(before.reports, (_, _, new) => {
       report = new else return true

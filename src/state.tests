@@ -68,3 +68,19 @@ test "a donor is a healthy dump of the same model and length" {
     }) == rule
   }
 }
+
+test "a repair file is labeled as repaired" {
+  expect broken_rule(state => {
+    state.add_dump("new", sample(:healthy), [1, 4])
+    state.reports.insert(
+      "new",
+      state.reports.get("repaired") else panic("it's in every test's shop"),
+    )
+  }) == "a repair file is labeled as repaired"
+}
+
+test "nothing that comes from a repair is saved as healthy" {
+  copied = Dump { ..sample(:repaired), condition: :healthy }
+  expect broken_rule(state => state.add_dump("new", copied, [1, 4]))
+    == "nothing that comes from a repair is saved as healthy"
+}
