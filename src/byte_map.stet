@@ -21,6 +21,18 @@ pub fn judge(varies: Bool, boards: Int) -> Kind {
   if varies { :unit } else if boards >= enough_boards { :fixed } else { :unknown }
 }
 
+// A senior's word on what a stretch is.
+pub data Correction { span: Span, kind: Kind }
+
+// Applies corrections in order, so where two overlap, the later one wins.
+pub fn correct(edit kinds: [Kind], corrections: [Correction]) {
+  require every correction in corrections { correction.span.end <= kinds.size }
+
+  for Correction { span, kind } in corrections {
+    for at in span.start..span.end { kinds[at] = kind }
+  }
+}
+
 pub fn spans_of(kinds: [Kind], wanted: Kind) -> List<Span> {
   spans.of_marked(kinds.map(kind => kind == wanted))
 }
@@ -34,4 +46,13 @@ test "a difference stays marked when a later dump agrees" {
   mark_differences(edit varies, "abc", "xbc")
   mark_differences(edit varies, "abc", "abx")
   expect varies == [true, false, true]
+}
+
+test "the later of two corrections wins" {
+  var kinds = List.filled(4, Kind.unknown)
+  correct(edit kinds, [
+    Correction { span: Span { start: 0, end: 3 }, kind: :fixed },
+    Correction { span: Span { start: 1, end: 2 }, kind: :unit },
+  ])
+  expect kinds == [:fixed, :unit, :fixed, :unknown]
 }

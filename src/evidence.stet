@@ -1,5 +1,5 @@
 // Which dumps count as evidence, and what they show.
-import ./byte_map { Kind }
+import ./byte_map { Correction, Kind }
 import ./dump { Dump, Layout }
 import ./state { State }
 
@@ -35,13 +35,31 @@ fn find_variation(state: State, ids: [Text], length: Size) -> List<Bool> {
   varies
 }
 
-pub data LearnedMap { evidence: List<Text>, boards: Int, kinds: List<Kind> }
+// Returns a map's corrections, oldest first.
+pub fn corrections_for(state: State, layout: Layout) -> List<Correction> {
+  state.corrections.all().under(layout).values().map(saved => saved.correction)
+}
+
+pub data LearnedMap {
+  evidence: List<Text>,
+  corrections: List<Correction>,
+  boards: Int,
+  kinds: List<Kind>,
+}
 
 // A map isn't saved. It's worked out each time, so it can't fall behind the dumps.
 pub fn learn(state: State, layout: Layout) -> LearnedMap {
   evidence = ids_for(state, layout)
   boards = count_boards(evidence.map(id => state.labels_of(id)))
-  kinds =
+  var kinds =
     find_variation(state, evidence, layout.length).map(varies => byte_map.judge(varies, boards))
-  LearnedMap { evidence, boards, kinds }
+
+  corrections = corrections_for(state, layout)
+  byte_map.correct(edit kinds, corrections)
+  LearnedMap { evidence, corrections, boards, kinds }
+}
+
+// Returns whether nothing that this map came from has changed.
+pub fn LearnedMap.is_current(self, state: State, layout: Layout) -> Bool {
+  @evidence == ids_for(state, layout) and @corrections == corrections_for(state, layout)
 }

@@ -323,6 +323,79 @@ test "an original stays evidence when a repair turns out the same as it" with sc
   })
 }
 
+fn correct(client: TestClient, start: Int, end: Int, kind: Str, map: Str = "wm-100/8") -> Reply {
+  correction = json.object().put("start", start).put("end", end).put("kind", kind)
+  client.post("/maps/{map}/corrections", correction.finish())
+}
+
+test "a correction wins over the evidence, until it's removed" with scenarios {
+  with_server(() => {
+    (ann, sam) = (hire("ann"), hire("sam", "senior"))
+    _ = save_three_boards(ann)
+    damaged = save(ann, "damaged", "??97C?z!")
+    first = correct(sam, 1, 2, "unit").text_at("id")
+    _ = [correct(sam, 6, 8, "fixed"), correct(sam, 7, 8, "unknown")]
+    _ = save(ann, "healthy", "AB44CDw.")
+    expect map_of(ann, 8) == "fixed [0..1 4..7] unit [1..4] unknown [7..8]"
+    expect ann.get("/maps/wm-100/8").text_at("corrections.0.saved_by") == "sam"
+    made = repair(ann, damaged)
+    expect file(ann, made.text_at("id")) == "A?97CDw!".bytes
+      and spans_at(made, "unjudged") == "7..8"
+
+    path = "/maps/wm-100/8/corrections/{first}"
+    expect [ann, sam, sam].map(client => client.delete(path).status()) == [403, 204, 404]
+    expect map_of(ann, 8) == "fixed [0..2 4..7] unit [2..4] unknown [7..8]"
+    expect ann.get("/repairs/{made.text_at("id")}").body == made.body
+  })
+}
+
+test "a correction needs a senior, and a stretch of a map that has evidence" with scenarios {
+  with_server(() => {
+    (ann, sam) = (hire("ann"), hire("sam", "senior"))
+    _ = save(ann, "healthy", "AB11CDx.")
+    expect correct(ann, 0, 8, "fixed").status() == 403
+    for (start, end) in [(-1, 2), (2, 2), (3, 2), (0, 9)] {
+      expect correct(sam, start, end, "fixed").status() == 400
+    }
+
+    for map in ["wm-10/8", "wm-100/9"] { expect correct(sam, 0, 8, "fixed", map).status() == 404 }
+    expect map_of(ann, 8) == "fixed [] unit [] unknown [0..8]"
+  })
+}
+
+test "a map has at most 1,000 corrections" with scenarios {
+  with_server(() => {
+    sam = hire("sam", "senior")
+    _ = save(sam, "healthy", "AB11CDx.")
+    for _ in 0..1_000 { expect correct(sam, 0, 8, "unit").status() == 201 }
+    expect_conflict(correct(sam, 0, 8, "unit"), "too_many")
+  })
+}
+
+// Ids are in the order of saving, so they show which of the two came first.
+test "a repair never misses a correction or a dump that was saved before it" with scenarios {
+  with_server(() => {
+    (ann, sam) = (hire("ann"), hire("sam", "senior"))
+    _ = save_three_boards(ann)
+    damaged = save(ann, "damaged", "??97C?z.")
+    is_correction = each(true, false)
+    replies = simulate(only: [], () => tasks.map_index(2, task => {
+      if task == 0 { return repair(ann, damaged) }
+      if is_correction {
+        correct(sam, 0, 1, "unit")
+      } else {
+        upload(sam, "model=wm-100&condition=healthy", "ZB11CDx.")
+      }
+    }))
+
+    (made, other) = (replies[0], replies[1])
+    expect other.status() == 201
+    if made.status() != 201 { return expect_conflict(made, "map_changed") }
+    expected = if made.text_at("id") < other.text_at("id") { "AB97CDz." } else { "?B97CDz." }
+    expect file(ann, made.text_at("id")) == expected.bytes
+  })
+}
+
 fn set_up_shop(name: Str) -> Customer {
   (owner, senior, technician) =
     (hire("{name}-owner", "owner"), hire("{name}-senior", "senior"), hire(name))
@@ -333,9 +406,14 @@ fn set_up_shop(name: Str) -> Customer {
   donor = upload(technician, "model={name}&condition=healthy", "abc").text_at("id")
   damaged = upload(technician, "model={name}&condition=damaged&serial={name}", "abd").text_at("id")
   _ = repair(technician, damaged, donor)
+  _ = correct(senior, 0, 2, "unit", "{name}/3")
   Customer {
     people: [owner, senior, technician],
-    refused: [(technician, "/technicians/*"), (leaver, "/* except /login /healthz")],
+    refused: [
+      (technician, "/technicians/*"),
+      (technician, "POST DELETE /maps/*"),
+      (leaver, "/* except /login /healthz"),
+    ],
   }
 }
 

@@ -1,12 +1,12 @@
 // Chooses a donor for a damaged dump, and works out its repair.
 import error
 import ./dump { Dump }
-import ./evidence
+import ./evidence { LearnedMap }
 import ./graft
 import ./state { Report, State }
 
-// A repair that hasn't been saved yet. `evidence` is what its map was learned from.
-pub data Draft { customer: Dump, bytes: List<u8>, report: Report, evidence: List<Text> }
+// A repair that hasn't been saved yet.
+pub data Draft { customer: Dump, bytes: List<u8>, report: Report, map: LearnedMap }
 
 // Without a `wanted` donor, this takes the newest dump that's evidence.
 fn choose_donor(state: State, customer: Dump, wanted: Text?) -> Text {
@@ -38,10 +38,5 @@ pub fn draft(state: State, damaged: Str, wanted_donor: Text?) -> Draft {
   map = evidence.learn(state, customer.layout())
   grafted = graft.graft(map.kinds, customer: state.bytes_of(damaged), donor: state.bytes_of(donor))
   report = Report { damaged, donor, boards: map.boards, findings: grafted.findings }
-  Draft { customer, bytes: grafted.bytes, report, evidence: map.evidence }
-}
-
-// Returns whether nothing that the draft's map came from has changed.
-pub fn Draft.is_current(self, state: State) -> Bool {
-  @evidence == evidence.ids_for(state, @customer.layout())
+  Draft { customer, bytes: grafted.bytes, report, map }
 }

@@ -40,7 +40,7 @@ fn create(caller: SignedIn<Text>, request: Request, new: NewRepair) -> Response 
   sha256 = dump.checksum(draft.bytes)
 
   database.write(request, caller, (state, tx) => {
-    if not draft.is_current(state) {
+    if not draft.map.is_current(state, draft.customer.layout()) {
       fail error.conflict("the map changed meanwhile, so ask again", code: "map_changed")
     }
 

@@ -1,8 +1,10 @@
 // The stored data, and the rules that every change to it follows.
 import server/saved_state { Tx }
 import server/store
+import ./byte_map { Correction }
 import ./dump { Dump, Layout }
 import ./graft { Findings }
+import ./roles { Role }
 
 pub data DumpIndexes {
   model: store.Index<Text>,
@@ -29,7 +31,17 @@ pub DumpIndexes is store.Indexes<Text, Dump> {
 // from.
 pub data Report { damaged: Text, donor: Text, boards: Int, findings: Findings }
 
-// Everyone in the shop may see every row. A dump's key is its id, and ids are in the order of
+// A senior's reason for a decision, for whoever reads it later.
+pub type Reason = Text where it.size <= 2_000
+
+pub data SavedCorrection {
+  correction: Correction,
+  reason: Reason,
+  saved_by: Text,
+  saved_at: Moment,
+}
+
+// Everyone in the shop may see every row. Ids are in the order of
 // saving.
 pub type State {
   pub dumps: store.Table<Text, Dump, store.InMemory, DumpIndexes> = store.Table(),
@@ -37,6 +49,7 @@ pub type State {
   pub contents: store.Table<Text, List<u8>, store.OnDisk> = store.Table(),
   // A repair file is saved as a dump that's labeled `repaired`, and its report has the same id.
   pub reports: store.Table<Text, Report, store.OnDisk> = store.Table(),
+  pub corrections: store.Table<(Layout, Text), SavedCorrection> = store.Table(),
 }
 
 pub State is store.Tables
@@ -73,7 +86,7 @@ pub State is saved_state.Stored {
 
   fn rules(before: State, after: State, edit tx: Tx) {
     // A new table won't compile until it's listed here.
-    State { dumps, contents, reports } = after
+    State { dumps, contents, reports, corrections } = after
 
     labels_stay = dumps.all_old_rows(before.dumps, _ => false)
     tx.guard_rule("a dump's labels never change", labels_stay)
@@ -105,5 +118,16 @@ pub State is saved_state.Stored {
     })
 
     tx.guard_rule("a donor is a healthy dump of the same model and length", donors_match)
+
+    is_senior = tx.role >= Role.senior.rank
+    seniors_correct = corrections.all_changes(before.corrections, (_, _, _) => is_senior)
+    tx.guard_rule("only a senior corrects a map", seniors_correct)
+
+    corrections_fit = corrections.all_changes(before.corrections, ((layout, _), _, new) => {
+      saved = new else return true
+      saved.correction.span.start < saved.correction.span.end <= layout.length
+    })
+
+    tx.guard_rule("a correction is inside its map", corrections_fit)
   }
 }

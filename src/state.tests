@@ -1,6 +1,7 @@
 // These tests break each rule in `State.rules` on purpose. The routes never do, so nothing else
 // would notice if a rule were weakened or removed.
 import ./dump { Condition }
+import ./spans { Span }
 
 fn sample(condition: Condition) -> Dump {
   Dump {
@@ -21,13 +22,13 @@ fn add_repair(edit state: State, id: Str, donor: Str) {
 }
 
 // Returns the rule that this edit breaks, in a shop that has one dump in each condition.
-fn broken_rule(make_edit: fn(edit State)) -> Text? {
+fn broken_rule(role: Role = :owner, make_edit: fn(edit State)) -> Text? {
   var before = State {}
   before.add_dump("healthy", sample(:healthy), [1, 2])
   before.add_dump("damaged", sample(:damaged), [3, 4])
   add_repair(edit before, "repaired", donor: "healthy")
 
-  var after = copy before, tx = saved_state.fake_tx("ann", Moment.epoch())
+  var after = copy before, tx = saved_state.fake_tx("ann", Moment.epoch(), role.rank)
   make_edit(edit after)
   saved_state.run_rules(before, after, edit tx)
   broken = try tx.broken_rule
@@ -83,4 +84,22 @@ test "nothing that comes from a repair is saved as healthy" {
   copied = Dump { ..sample(:repaired), condition: :healthy }
   expect broken_rule(state => state.add_dump("new", copied, [1, 4]))
     == "nothing that comes from a repair is saved as healthy"
+}
+
+fn add_correction(edit state: State, start: Size, end: Size) {
+  correction = Correction { span: Span { start, end }, kind: :unit }
+  saved = SavedCorrection { correction, reason: "", saved_by: "ann", saved_at: Moment.epoch() }
+  state.corrections.insert((sample(:healthy).layout(), "new"), saved)
+}
+
+test "only a senior corrects a map" {
+  expect broken_rule(:senior, state => add_correction(edit state, 0, 2)) is none
+  expect broken_rule(:technician, state => add_correction(edit state, 0, 2))
+    == "only a senior corrects a map"
+}
+
+test "a correction is inside its map" {
+  (start, end) = each((0, 3), (1, 1))
+  expect broken_rule(state => add_correction(edit state, start, end))
+    == "a correction is inside its map"
 }
