@@ -1,11 +1,11 @@
-// The routes that save dumps and show them.
+// The routes that save dumps, show them, and withdraw them from the evidence.
 import error
 import json { Json }
-import server/http { Created, Reply, Request, Response, SignedIn }
+import server/http { Created, Reply, Request, Response, SignedIn, Staff }
 import server/verbs { Verbs }
 import ./accounts
 import ./dump { Condition, Dump, Label, Length }
-import ./state { database }
+import ./state { database, Reason, State, Withdrawal }
 
 pub fn add_routes(edit router: http.Router<Text>) {
   router.with(http.Options { max_body: dump.max_length }, group => {
@@ -15,7 +15,11 @@ pub fn add_routes(edit router: http.Router<Text>) {
   router.read("GET /dumps", list)
   router.read("GET /dumps/:id", show)
   router.read("GET /dumps/:id/file", download)
+  router.write("PUT /dumps/:id/withdrawal", withdraw)
+  router.write("DELETE /dumps/:id/withdrawal", reinstate)
 }
+
+data WithdrawalView is Json { reason: Text, saved_by: Text, saved_at: Moment }
 
 data DumpView {
   id: Text,
@@ -26,16 +30,23 @@ data DumpView {
   sha256: Text,
   saved_by: Text,
   saved_at: Moment,
+  withdrawal: WithdrawalView?,
 }
 
 DumpView is Json { writes_null = true }
 
-fn view(id: Str, saved: Dump) -> DumpView {
+fn view(state: State, id: Str, saved: Dump) -> DumpView {
   Dump { model, length, condition, serial, sha256, saved_by, saved_at } = saved
-  DumpView { id, model, length, condition, serial, sha256, saved_by, saved_at }
+  withdrawal = state.withdrawals.get(id).map(row => WithdrawalView {
+    reason: row.reason,
+    saved_by: row.saved_by,
+    saved_at: row.saved_at,
+  })
+
+  DumpView { id, model, length, condition, serial, sha256, saved_by, saved_at, withdrawal }
 }
 
-pub fn label_in(field: Str, typed: Str) -> Label {
+fn label_in(field: Str, typed: Str) -> Label {
   error.check_field(field, dump.read_label(typed), "must be 1 to 100 printable ASCII characters")
 }
 
@@ -69,7 +80,7 @@ fn upload(caller: SignedIn<Text>, request: Request, labels: Labels, body: http.B
     }
 
     state.add_dump(id, new, body.bytes)
-    Created(view(id, new)).respond()
+    Created(view(state, id, new)).respond()
   })
 }
 
@@ -90,25 +101,47 @@ fn list(_: SignedIn<Text>, request: Request, wanted: Wanted) -> DumpPage {
   database.read(request, state => {
     page = if model is some(name) {
       rows = state.dumps.all_with_key(it => it.model, name).reversed()
-      rows.page(wanted.from, wanted.limit, (id, saved) => wanted.view_if_match(id, saved))
+      rows.page(wanted.from, wanted.limit, (id, saved) => wanted.view_if_match(state, id, saved))
     } else {
       rows = state.dumps.all().reversed()
-      rows.page(wanted.from, wanted.limit, (id, saved) => wanted.view_if_match(id, saved))
+      rows.page(wanted.from, wanted.limit, (id, saved) => wanted.view_if_match(state, id, saved))
     }
 
     DumpPage { dumps: page.items, next: page.next }
   })
 }
 
-fn Wanted.view_if_match(self, id: Str, saved: Dump) -> DumpView? {
-  if @condition is none or @condition == saved.condition { view(id, saved) } else { none }
+fn Wanted.view_if_match(self, state: State, id: Str, saved: Dump) -> DumpView? {
+  if @condition is none or @condition == saved.condition { view(state, id, saved) } else { none }
 }
 
 fn show(_: SignedIn<Text>, request: Request, id: Str) -> DumpView {
-  database.read(request, state => view(id, error.found(state.dumps.get(id))))
+  database.read(request, state => view(state, id, error.found(state.dumps.get(id))))
 }
 
 fn download(_: SignedIn<Text>, request: Request, id: Str) -> Response {
   bytes = database.read(request, state => error.found(state.contents.get(id)))
   http.user_file_download("application/octet-stream", "{id}.bin", bytes)
+}
+
+data NewWithdrawal is Json { reason: Reason = "" }
+
+fn withdraw(caller: Staff<Text>, request: Request, id: Str, new: NewWithdrawal) -> Response {
+  database.write(request, caller, (state, tx) => {
+    if error.found(state.dumps.get(id)).condition is not :healthy {
+      fail error.conflict("only a healthy dump is evidence", code: "not_healthy")
+    }
+
+    saved_by = accounts.name_of_caller(tx)
+    state.withdrawals.put(id, Withdrawal { reason: new.reason, saved_by, saved_at: tx.now })
+    http.empty(204)
+  })
+}
+
+fn reinstate(caller: Staff<Text>, request: Request, id: Str) -> Response {
+  database.write(request, caller, (state, _) => {
+    if not state.withdrawals.has(id) { fail error.not_found() }
+    state.withdrawals.remove(id)
+    http.empty(204)
+  })
 }

@@ -5,7 +5,10 @@ import ./state { State }
 
 // Returns the ids of the dumps that a map is learned from, oldest first.
 pub fn ids_for(state: State, layout: Layout) -> List<Text> {
-  state.dumps.all_with_key(it => it.healthy, layout).keys()
+  state.dumps
+    .all_with_key(it => it.healthy, layout)
+    .keys()
+    .filter(id => not state.withdrawals.has(id))
 }
 
 // Counts the boards that these dumps came from. Two reads of one board agree on its calibration, so

@@ -396,6 +396,27 @@ test "a repair never misses a correction or a dump that was saved before it" wit
   })
 }
 
+test "a withdrawn dump is kept, but is neither evidence nor a donor" with scenarios {
+  with_server(() => {
+    (ann, sam) = (hire("ann"), hire("sam", "senior"))
+    healthy = save_three_boards(ann)
+    (mislabeled, damaged) = (save(ann, "healthy", "????????"), save(ann, "damaged", "??97C?z."))
+    path = "/dumps/{mislabeled}/withdrawal"
+    expect ann.put(path, `{}`).status() == 403
+    expect sam.put(path, `{"reason":"it was dead"}`).status() == 204
+    expect_conflict(sam.put("/dumps/{damaged}/withdrawal", `{}`), "not_healthy")
+
+    expect map_of(ann, 8) == "fixed [0..2 4..6 7..8] unit [2..4 6..7] unknown []"
+    expect repair(ann, damaged).text_at("donor") == healthy[2]
+    expect_conflict(repair(ann, damaged, mislabeled), "donor_not_healthy")
+    expect ann.get("/dumps/{mislabeled}").text_at("withdrawal.reason") == "it was dead"
+    expect file(ann, mislabeled) == "????????".bytes
+
+    expect [ann, sam, sam].map(client => client.delete(path).status()) == [403, 204, 404]
+    expect map_of(ann, 8) == "fixed [] unit [0..8] unknown []"
+  })
+}
+
 fn set_up_shop(name: Str) -> Customer {
   (owner, senior, technician) =
     (hire("{name}-owner", "owner"), hire("{name}-senior", "senior"), hire(name))
@@ -407,11 +428,14 @@ fn set_up_shop(name: Str) -> Customer {
   damaged = upload(technician, "model={name}&condition=damaged&serial={name}", "abd").text_at("id")
   _ = repair(technician, damaged, donor)
   _ = correct(senior, 0, 2, "unit", "{name}/3")
+  mislabeled = upload(technician, "model={name}&condition=healthy", "xyz").text_at("id")
+  _ = senior.put("/dumps/{mislabeled}/withdrawal", `{}`)
   Customer {
     people: [owner, senior, technician],
     refused: [
       (technician, "/technicians/*"),
       (technician, "POST DELETE /maps/*"),
+      (technician, "/dumps/:id/withdrawal"),
       (leaver, "/* except /login /healthz"),
     ],
   }

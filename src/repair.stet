@@ -22,7 +22,10 @@ fn choose_donor(state: State, customer: Dump, wanted: Text?) -> Text {
   }
 
   if not candidates.has(id) {
-    fail error.conflict("the donor has to be a healthy dump", code: "donor_not_healthy")
+    fail error.conflict(
+      "the donor has to be a healthy dump that isn't withdrawn",
+      code: "donor_not_healthy",
+    )
   }
 
   id

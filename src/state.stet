@@ -41,6 +41,9 @@ pub data SavedCorrection {
   saved_at: Moment,
 }
 
+// A dump's labels can't be edited, so this is how a mislabeled one stops being evidence.
+pub data Withdrawal { reason: Reason, saved_by: Text, saved_at: Moment }
+
 // Everyone in the shop may see every row. Ids are in the order of
 // saving.
 pub type State {
@@ -50,6 +53,8 @@ pub type State {
   // A repair file is saved as a dump that's labeled `repaired`, and its report has the same id.
   pub reports: store.Table<Text, Report, store.OnDisk> = store.Table(),
   pub corrections: store.Table<(Layout, Text), SavedCorrection> = store.Table(),
+  // By the dump's id.
+  pub withdrawals: store.Table<Text, Withdrawal> = store.Table(),
 }
 
 pub State is store.Tables
@@ -86,7 +91,7 @@ pub State is saved_state.Stored {
 
   fn rules(before: State, after: State, edit tx: Tx) {
     // A new table won't compile until it's listed here.
-    State { dumps, contents, reports, corrections } = after
+    State { dumps, contents, reports, corrections, withdrawals } = after
 
     labels_stay = dumps.all_old_rows(before.dumps, _ => false)
     tx.guard_rule("a dump's labels never change", labels_stay)
@@ -113,6 +118,7 @@ pub State is saved_state.Stored {
       customer = dumps.get(report.damaged) else return false
       donor = dumps.get(report.donor) else return false
       donor.condition is :healthy
+        and not withdrawals.has(report.donor)
         and donor.model == customer.model
         and donor.length == customer.length
     })
@@ -122,6 +128,9 @@ pub State is saved_state.Stored {
     is_senior = tx.role >= Role.senior.rank
     seniors_correct = corrections.all_changes(before.corrections, (_, _, _) => is_senior)
     tx.guard_rule("only a senior corrects a map", seniors_correct)
+
+    seniors_withdraw = withdrawals.all_changes(before.withdrawals, (_, _, _) => is_senior)
+    tx.guard_rule("only a senior withdraws evidence", seniors_withdraw)
 
     corrections_fit = corrections.all_changes(before.corrections, ((layout, _), _, new) => {
       saved = new else return true

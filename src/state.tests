@@ -103,3 +103,20 @@ test "a correction is inside its map" {
   expect broken_rule(state => add_correction(edit state, start, end))
     == "a correction is inside its map"
 }
+
+fn withdraw(edit state: State, id: Str) {
+  state.withdrawals.put(id, Withdrawal { reason: "", saved_by: "ann", saved_at: Moment.epoch() })
+}
+
+test "only a senior withdraws evidence" {
+  expect broken_rule(:senior, state => withdraw(edit state, "healthy")) is none
+  expect broken_rule(:technician, state => withdraw(edit state, "healthy"))
+    == "only a senior withdraws evidence"
+}
+
+test "a withdrawn dump can't be a donor" {
+  expect broken_rule(state => {
+    withdraw(edit state, "healthy")
+    add_repair(edit state, "new", donor: "healthy")
+  }) == "a donor is a healthy dump of the same model and length"
+}
