@@ -1,0 +1,85 @@
+#!/usr/bin/env python3
+# Runs the built server on the longest dumps, with as many stretches and corrections as a map can
+# have. It's given the program's path in PROGRAM, and a free port in PORT and URL.
+import json
+import os
+import subprocess
+import time
+import urllib.error
+import urllib.request
+
+LENGTH = 1 << 20
+BOARDS = int(os.environ.get("BOARDS", 40))
+OWNER = {"name": "owner", "password": "a long password"}
+token = ""
+
+
+def start():
+    env = os.environ | {"OWNER_NAME": OWNER["name"], "OWNER_PASSWORD": OWNER["password"]}
+    server = subprocess.Popen([os.environ["PROGRAM"]], env=env, stdout=subprocess.PIPE)
+    assert server.stdout.readline(), "the server didn't start"
+    return server
+
+
+def call(path, body=None, expected=200):
+    headers = {"authorization": f"Bearer {token}"} if token else {}
+    if isinstance(body, dict):
+        body, headers["content-type"] = json.dumps(body).encode(), "application/json"
+    request = urllib.request.Request(os.environ["URL"] + path, body, headers)
+    try:
+        reply = urllib.request.urlopen(request)
+    except urllib.error.HTTPError as refusal:
+        reply = refusal
+    contents = reply.read()
+    assert reply.status == expected, (path, reply.status, contents[:200])
+    return contents
+
+
+def timed(path, body=None, expected=200):
+    began = time.monotonic()
+    contents = call(path, body, expected)
+    print(f"{path}: {len(contents)} bytes in {time.monotonic() - began:.2f} s")
+    return json.loads(contents)
+
+
+def upload(condition, contents):
+    return json.loads(call(f"/dumps?model=big&condition={condition}", contents, 201))["id"]
+
+
+# Every even byte is fixed, and every odd one belongs to the unit.
+def board(number, fixed=b"F"):
+    return (fixed + bytes([number % 256])) * (LENGTH // 2 - 1) + fixed + bytes([number // 256])
+
+
+server = start()
+try:
+    token = json.loads(call("/login", OWNER))["token"]
+    for number in range(BOARDS - 1):
+        upload("healthy", board(number))
+    upload("healthy", board(60_000))
+    damaged = upload("damaged", board(50_000, fixed=b"?"))
+    call("/dumps?model=big&condition=healthy", bytes(LENGTH + 1), 413)
+
+    learned = timed(f"/maps/big/{LENGTH}")
+    assert learned["boards"] == BOARDS
+    assert len(learned["fixed"]) == len(learned["unit"]) == LENGTH // 2
+    repair = timed("/repairs", {"damaged": damaged}, 201)
+    assert len(repair["changed"]) == LENGTH // 2 and repair["unjudged"] == []
+
+    server.kill()
+    server.wait()
+    server = start()
+    assert timed(f"/repairs/{repair['id']}") == repair
+    assert call(repair["file"]) == board(50_000)
+    assert call(f"/dumps/{damaged}/file") == board(50_000, fixed=b"?")
+
+    for _ in range(1000):
+        correction = {"start": 0, "end": LENGTH, "kind": "unknown", "reason": "x" * 2000}
+        call(f"/maps/big/{LENGTH}/corrections", correction, 201)
+    assert len(timed(f"/maps/big/{LENGTH}")["corrections"]) == 1000
+    assert timed("/repairs", {"damaged": damaged}, 201)["unjudged"] == [{"start": 0, "end": LENGTH}]
+
+    server.terminate()
+    assert server.wait(30) == 0
+finally:
+    server.kill()
