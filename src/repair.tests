@@ -1,0 +1,116 @@
+// Compares repairs with a plain model, which works out each byte by itself from the spec's words.
+import ./byte_map { Correction, Kind }
+import ./dump { Condition }
+import ./spans { Span }
+import ./state { SavedCorrection, Withdrawal }
+
+const length = 4
+
+// There are few values, so that dumps often agree.
+type Bits = [Bool; 4]
+type Offset = Int where 0 <= it < length
+
+data Upload { bits: Bits, condition: Condition, is_other_model: Bool, is_withdrawn: Bool }
+data Mark { first: Offset, last: Offset, kind: Kind }
+
+fn Mark.span(self) -> Span {
+  Span { start: min(@first, @last), end: max(@first, @last) + 1 }
+}
+
+fn bytes_for(bits: Bits) -> List<u8> {
+  bits.map(bit => if bit { u8(1) } else { u8(0) })
+}
+
+fn labels_for(model: dump.Label, condition: Condition, bytes: [u8]) -> Dump {
+  Dump {
+    model,
+    length,
+    condition,
+    serial: none,
+    sha256: dump.checksum(bytes),
+    saved_by: "ann",
+    saved_at: Moment.epoch(),
+  }
+}
+
+fn shop_with(uploads: [Upload], marks: [Mark], customer: [u8]) -> State {
+  var state = State {}
+  labels = labels_for("M", :damaged, customer)
+  state.add_dump("customer", labels, customer)
+  for number, upload in uploads {
+    (id, bytes) = (number.zero_pad(6), bytes_for(upload.bits))
+    state.add_dump(
+      id,
+      labels_for(if upload.is_other_model { "N" } else { "M" }, upload.condition, bytes),
+      bytes,
+    )
+    if upload.is_withdrawn {
+      state.withdrawals.insert(id, Withdrawal {
+        reason: "",
+        saved_by: "sam",
+        saved_at: Moment.epoch(),
+      })
+    }
+  }
+
+  for number, mark in marks {
+    correction = Correction { span: mark.span(), kind: mark.kind }
+    saved = SavedCorrection { correction, reason: "", saved_by: "sam", saved_at: Moment.epoch() }
+    state.corrections.insert((labels.layout(), number.zero_pad(6)), saved)
+  }
+
+  state
+}
+
+fn expected_kind(healthy: [List<u8>], marks: [Mark], at: Int) -> Kind {
+  for mark in marks.reversed() {
+    if mark.first <= at <= mark.last or mark.last <= at <= mark.first { return mark.kind }
+  }
+
+  if Set.of(healthy.map(bytes => bytes[at])).size > 1 { return :unit }
+  if Set.of(healthy).size >= 3 { :fixed } else { :unknown }
+}
+
+fn is_listed(spans: [Span], at: Int) -> Bool {
+  spans.any(span => span.start <= at and at < span.end)
+}
+
+test "a repair matches a plain model" (
+  boards: [Bits],
+  others: [Upload],
+  marks: [Mark],
+  customer: [u8; 4],
+) {
+  // Few of `others` are evidence, so `boards` adds some that are.
+  uploads = boards.map(bits => Upload {
+    bits,
+    condition: :healthy,
+    is_other_model: false,
+    is_withdrawn: false,
+  }) + others
+
+  healthy = uploads
+    .filter(
+      upload => upload.condition is :healthy
+        and not upload.is_other_model
+        and not upload.is_withdrawn
+    )
+    .map(upload => bytes_for(upload.bits))
+
+  state = shop_with(uploads, marks, customer)
+  donor = healthy.last() else {
+    expect draft(state, "customer", none) fails error.Error { status: 409, .. }
+    return
+  }
+
+  made = draft(state, "customer", none)
+  findings = made.report.findings
+  expect made.bytes.size == length
+  for at in 0..length {
+    kind = expected_kind(healthy, marks, at)
+    expect made.bytes[at] == if kind is :fixed { donor[at] } else { customer[at] }
+    expect is_listed(findings.unit, at) == (kind is :unit)
+    expect is_listed(findings.unjudged, at) == (kind is :unknown)
+    expect is_listed(findings.changed, at) == (made.bytes[at] != customer[at])
+  }
+}
