@@ -24,16 +24,32 @@ pub fn judge(varies: Bool, boards: Int) -> Kind {
 // A senior's word on what a stretch is.
 pub data Correction { span: Span, kind: Kind }
 
+// What the latest correction that covers an offset says of it, if there is one.
+pub spec fn last_word(corrections: [Correction], at: Int) -> Kind? {
+  last = corrections.last() else return none
+  if last.span.start <= at < last.span.end { return last.kind }
+  last_word(corrections[..corrections.size - 1], at)
+}
+
 // Applies corrections in order, so where two overlap, the later one wins.
 pub fn correct(edit kinds: [Kind], corrections: [Correction]) {
   require every correction in corrections { correction.span.end <= kinds.size }
+  claim every at in 0..kinds.size {
+    kinds[at] == (last_word(corrections, at) else (old kinds)[at])
+  }
 
-  for Correction { span, kind } in corrections {
+  for done, Correction { span, kind } in corrections {
+    invariant every at in 0..kinds.size {
+      kinds[at] == (last_word(corrections[..done], at) else (old kinds)[at])
+    }
+
     for at in span.start..span.end { kinds[at] = kind }
   }
 }
 
 pub fn spans_of(kinds: [Kind], wanted: Kind) -> List<Span> {
+  claim every at in 0..kinds.size { spans.covers(result, at) == (kinds[at] == wanted) }
+
   spans.of_marked(kinds.map(kind => kind == wanted))
 }
 
