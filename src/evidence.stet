@@ -3,8 +3,27 @@ import ./byte_map { Correction, Kind }
 import ./dump { Dump, Layout }
 import ./state { State }
 
+pub spec fn is_evidence(state: State, layout: Layout, id: Text) -> Bool {
+  state.dumps.row(id) is some(labels)
+    and labels.condition is :healthy
+    and labels.model == layout.model
+    and labels.length == layout.length
+    and state.withdrawals.row(id) is none
+}
+
+pub spec fn byte_at(state: State, id: Text, at: Int) -> u8? {
+  bytes = try state.contents.row(id)
+  bytes.get(at)
+}
+
+pub spec fn all_agree(state: State, ids: [Text], at: Int) -> Bool {
+  every i in 0..ids.size { byte_at(state, ids[i], at) == byte_at(state, ids[0], at) }
+}
+
 // Returns the ids of the dumps that a map is learned from, oldest first.
 pub fn ids_for(state: State, layout: Layout) -> List<Text> {
+  claim every id: Text { result.has(id) == is_evidence(state, layout, id) }
+
   state.dumps
     .all_with_key(it => it.healthy, layout)
     .keys()
@@ -14,10 +33,14 @@ pub fn ids_for(state: State, layout: Layout) -> List<Text> {
 // Counts the boards that these dumps came from. Two reads of one board agree on its calibration, so
 // dumps that share a serial or have the same bytes count once.
 fn count_boards(dumps: [Dump]) -> Int {
+  claim result <= dumps.size
+
   var serials = Set<Text>(), checksums = Set<Text>(), boards = 0
 
   // Those with serials go first, since they can show that the others are all of one board.
-  for read in dumps.sorted_by(read => read.serial is none) {
+  for done, read in dumps.sorted_by(read => read.serial is none) {
+    invariant boards <= done
+
     is_known = checksums.has(read.sha256) or (read.serial is some(serial) and serials.has(serial))
     if not is_known { boards += 1 }
     checksums.add(read.sha256)
@@ -29,10 +52,15 @@ fn count_boards(dumps: [Dump]) -> Int {
 
 // Returns whether the dumps differ at each offset. It holds only two of them in memory at a time.
 fn find_variation(state: State, ids: [Text], length: Size) -> List<Bool> {
+  claim result.size == length
+  claim every at in 0..length { result[at] == not all_agree(state, ids, at) }
+
   var varies = List.filled(length, false)
   first = state.bytes_of(ids.first() else return varies)
-  for id in ids[1..] {
-    byte_map.mark_differences(edit varies, first, state.bytes_of(id))
+  for next in 1..ids.size {
+    invariant every at in 0..length { varies[at] == not all_agree(state, ids[..next], at) }
+
+    byte_map.mark_differences(edit varies, first, state.bytes_of(ids[next]))
   }
 
   varies
@@ -50,8 +78,25 @@ pub data LearnedMap {
   kinds: List<Kind>,
 }
 
+pub spec fn LearnedMap.is_learned_from(self, state: State, layout: Layout) -> Bool {
+  @kinds.size == layout.length
+    and @boards <= @evidence.size
+    and (every id: Text { @evidence.has(id) == is_evidence(state, layout, id) })
+    and every at in 0..layout.length {
+      if byte_map.last_word(@corrections, at) is some(kind) {
+        @kinds[at] == kind
+      } else if not all_agree(state, @evidence, at) {
+        @kinds[at] is :unit
+      } else {
+        if @boards >= 3 { @kinds[at] is :fixed } else { @kinds[at] is :unknown }
+      }
+    }
+}
+
 // A map isn't saved. It's worked out each time, so it can't fall behind the dumps.
 pub fn learn(state: State, layout: Layout) -> LearnedMap {
+  claim result.is_learned_from(state, layout)
+
   evidence = ids_for(state, layout)
   boards = count_boards(evidence.map(id => state.labels_of(id)))
   var kinds =

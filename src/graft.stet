@@ -9,21 +9,27 @@ pub data Findings { unit: List<Span>, unjudged: List<Span>, changed: List<Span> 
 
 pub data Grafted { bytes: List<u8>, findings: Findings }
 
-pub spec fn Grafted.is_graft_of(self, kinds: [Kind], customer: [u8], donor: [u8]) -> Bool {
-  @bytes.size == kinds.size
+pub spec fn is_graft(
+  bytes: [u8],
+  findings: Findings,
+  kinds: [Kind],
+  customer: [u8],
+  donor: [u8],
+) -> Bool {
+  bytes.size == kinds.size
     and customer.size == kinds.size
     and donor.size == kinds.size
     and every at in 0..kinds.size {
-      @bytes[at] == (if kinds[at] is :fixed { donor[at] } else { customer[at] })
-        and spans.covers(@findings.unit, at) == (kinds[at] is :unit)
-        and spans.covers(@findings.unjudged, at) == (kinds[at] is :unknown)
-        and spans.covers(@findings.changed, at) == (@bytes[at] != customer[at])
+      bytes[at] == (if kinds[at] is :fixed { donor[at] } else { customer[at] })
+        and spans.covers(findings.unit, at) == (kinds[at] is :unit)
+        and spans.covers(findings.unjudged, at) == (kinds[at] is :unknown)
+        and spans.covers(findings.changed, at) == (bytes[at] != customer[at])
     }
 }
 
 pub fn graft(kinds: [Kind], customer: [u8], donor: [u8]) -> Grafted {
   require customer.size == kinds.size and donor.size == kinds.size
-  claim result.is_graft_of(kinds, customer, donor)
+  claim is_graft(result.bytes, result.findings, kinds, customer, donor)
 
   bytes = List.filled_by(kinds.size, at => match kinds[at] {
     :fixed => donor[at]

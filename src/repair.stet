@@ -1,5 +1,6 @@
 // Chooses a donor for a damaged dump, and works out its repair.
 import error
+import ./byte_map
 import ./dump { Dump }
 import ./evidence { LearnedMap }
 import ./graft
@@ -10,6 +11,8 @@ pub data Draft { customer: Dump, bytes: List<u8>, report: Report, map: LearnedMa
 
 // Without a `wanted` donor, this takes the newest dump that's evidence.
 fn choose_donor(state: State, customer: Dump, wanted: Text?) -> Text {
+  claim if succeeds { evidence.is_evidence(state, customer.layout(), result) }
+
   candidates = evidence.ids_for(state, customer.layout())
   id = wanted else {
     return candidates.last()
@@ -32,6 +35,27 @@ fn choose_donor(state: State, customer: Dump, wanted: Text?) -> Text {
 }
 
 pub fn draft(state: State, damaged: Str, wanted_donor: Text?) -> Draft {
+  claim if succeeds {
+    state.dumps.row(damaged) == result.customer
+      and result.map.is_learned_from(state, result.customer.layout())
+      and evidence.is_evidence(state, result.customer.layout(), result.report.donor)
+      and state.contents.row(damaged) is some(own)
+      and state.contents.row(result.report.donor) is some(donated)
+      and graft.is_graft(result.bytes, result.report.findings, result.map.kinds, own, donated)
+  }
+
+  // The harm: a customer's byte is lost only on a senior's word, or if three or more healthy dumps
+  // all have the byte that replaces it.
+  claim if succeeds and state.contents.row(damaged) is some(own) {
+    every at in 0..own.size {
+      if result.bytes[at] != own[at] and byte_map.last_word(result.map.corrections, at) != :fixed {
+        result.map.evidence.size >= 3 and every id in result.map.evidence {
+          evidence.byte_at(state, id, at) == result.bytes[at]
+        }
+      }
+    }
+  }
+
   customer = state.dumps.get(damaged) else fail error.not_found("there's no such dump")
   if customer.condition is not :damaged {
     fail error.conflict("only a damaged dump can be repaired", code: "not_damaged")

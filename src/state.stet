@@ -44,8 +44,7 @@ pub data SavedCorrection {
 // A dump's labels can't be edited, so this is how a mislabeled one stops being evidence.
 pub data Withdrawal { reason: Reason, saved_by: Text, saved_at: Moment }
 
-// Everyone in the shop may see every row. Ids are in the order of
-// saving.
+// Everyone in the shop may see every row. Ids are in the order of saving.
 pub type State {
   pub dumps: store.Table<Text, Dump, store.InMemory, DumpIndexes> = store.Table(),
   // Each dump's bytes, by the same id.
@@ -75,6 +74,8 @@ pub fn State.labels_of(self, id: Str) -> Dump {
 }
 
 pub fn State.bytes_of(self, id: Str) -> List<u8> {
+  claim @contents.row(id) == result
+
   @contents.get(id) else panic("every dump has its bytes")
 }
 
