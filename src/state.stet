@@ -95,24 +95,31 @@ pub State is saved_state.Stored {
     State { dumps, contents, reports, corrections, withdrawals } = after
 
     labels_stay = dumps.all_old_rows(before.dumps, _ => false)
-    tx.guard_rule("a dump's labels never change", labels_stay)
+    kept_labels_stay = tx.keeps_rule("a dump's labels never change", labels_stay)
+    proved require kept_labels_stay
 
     bytes_stay = contents.all_old_rows(before.contents, _ => false)
-    tx.guard_rule("a dump's bytes never change", bytes_stay)
+    kept_bytes_stay = tx.keeps_rule("a dump's bytes never change", bytes_stay)
+    proved require kept_bytes_stay
 
     reports_stay = reports.all_old_rows(before.reports, _ => false)
-    tx.guard_rule("a repair's report never changes", reports_stay)
+    kept_reports_stay = tx.keeps_rule("a repair's report never changes", reports_stay)
+    proved require kept_reports_stay
 
     repairs_are_labeled =
       reports.all_changes(before.reports, (id, _, _) => dumps.get(id)?.condition == :repaired)
-    tx.guard_rule("a repair file is labeled as repaired", repairs_are_labeled)
+    kept_repairs_are_labeled =
+      tx.keeps_rule("a repair file is labeled as repaired", repairs_are_labeled)
+    proved require kept_repairs_are_labeled
 
     no_repair_is_healthy = dumps.all_changes(before.dumps, (_, _, new) => {
       labels = new else return true
       labels.condition is not :healthy or not before.comes_from_repair(labels)
     })
 
-    tx.guard_rule("nothing that comes from a repair is saved as healthy", no_repair_is_healthy)
+    kept_no_repair_is_healthy =
+      tx.keeps_rule("nothing that comes from a repair is saved as healthy", no_repair_is_healthy)
+    proved require kept_no_repair_is_healthy
 
     donors_match = reports.all_changes(before.reports, (_, _, new) => {
       report = new else return true
@@ -124,20 +131,24 @@ pub State is saved_state.Stored {
         and donor.length == customer.length
     })
 
+    // This one is only guarded, since the donor is chosen before the change begins.
     tx.guard_rule("a donor is a healthy dump of the same model and length", donors_match)
 
     is_senior = tx.role >= Role.senior.rank
     seniors_correct = corrections.all_changes(before.corrections, (_, _, _) => is_senior)
-    tx.guard_rule("only a senior corrects a map", seniors_correct)
+    kept_seniors_correct = tx.keeps_rule("only a senior corrects a map", seniors_correct)
+    proved require kept_seniors_correct
 
     seniors_withdraw = withdrawals.all_changes(before.withdrawals, (_, _, _) => is_senior)
-    tx.guard_rule("only a senior withdraws evidence", seniors_withdraw)
+    kept_seniors_withdraw = tx.keeps_rule("only a senior withdraws evidence", seniors_withdraw)
+    proved require kept_seniors_withdraw
 
     corrections_fit = corrections.all_changes(before.corrections, ((layout, _), _, new) => {
       saved = new else return true
       saved.correction.span.start < saved.correction.span.end <= layout.length
     })
 
-    tx.guard_rule("a correction is inside its map", corrections_fit)
+    kept_corrections_fit = tx.keeps_rule("a correction is inside its map", corrections_fit)
+    proved require kept_corrections_fit
   }
 }
