@@ -1,6 +1,7 @@
 // A repair shop's store of appliance memory dumps. NOTES.md lists the rules that must always hold.
 
 import cores
+import error
 import settings
 import system
 import server/auth
@@ -44,6 +45,10 @@ fn main() {
   http_config.validate(host)
   with saved_state.Store = saved_state_disk.open(database) {
     members.add_admin_from_env("OWNER_NAME", "OWNER_PASSWORD", database, role: Role.owner.rank)
+    if database.members().list(limit: 1).items.is_empty() {
+      fail error.other("nobody could log in, so set OWNER_NAME and OWNER_PASSWORD")
+    }
+
     cores.each(config.core_count(port), _ => {
       http.serve(
         host,
