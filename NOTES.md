@@ -20,3 +20,23 @@
 5. A repaired file never counts as evidence.
 6. Only a senior technician corrects a map, and the correction wins over what was learned.
 7. Nobody outside the shop sees or changes anything.
+
+## Other rules
+- A server is one shop, and all of its people see every dump, map and repair.
+- A senior or the owner gives roles up to their own, and changes or removes only those who rank
+  lower. What a removed person saved stays, under their name.
+- A model or a serial is 1 to 100 printable ASCII characters. It's trimmed and put in capitals.
+- Dumps that share a serial, or have the same bytes, count as one board. Their differences still
+  count.
+- Only a dump that's labeled damaged can be repaired. If no donor is named, it's the newest dump in
+  evidence.
+- An upload as healthy gets 409 `repaired` if it has the bytes of any repaired dump, or the model
+  and serial of one. A healthy dump that was saved earlier stays evidence.
+- A wrong label is mended by uploading the dump again, and withdrawing the first if it was labeled
+  healthy. A withdrawal covers that one upload, and not other copies of its bytes. Bytes that
+  were once labeled repaired can't become healthy.
+- A correction holds whatever dumps come later. Where two overlap, the later wins. A map needs some
+  evidence before it can be corrected, and can have 1,000 corrections. A reason can have 2,000
+  bytes.
+- A repair that's saved stays as it is when its map changes. If the map changes while one is being
+  worked out, it gets 409 `map_changed`, and can be asked for again.
