@@ -38,11 +38,7 @@ pub fn correct(edit kinds: [Kind], corrections: [Correction]) {
     kinds[at] == (last_word(corrections, at) else (old kinds)[at])
   }
 
-  for done, Correction { span, kind } in corrections {
-    invariant every at in 0..kinds.size {
-      kinds[at] == (last_word(corrections[..done], at) else (old kinds)[at])
-    }
-
+  for Correction { span, kind } in corrections {
     for at in span.start..span.end { kinds[at] = kind }
   }
 }

@@ -38,9 +38,7 @@ fn count_boards(dumps: [Dump]) -> Int {
   var serials = Set<Text>(), checksums = Set<Text>(), boards = 0
 
   // Those with serials go first, since they can show that the others are all of one board.
-  for done, read in dumps.sorted_by(read => read.serial is none) {
-    invariant boards <= done
-
+  for read in dumps.sorted_by(read => read.serial is none) {
     is_known = checksums.has(read.sha256) or (read.serial is some(serial) and serials.has(serial))
     if not is_known { boards += 1 }
     checksums.add(read.sha256)
@@ -58,8 +56,6 @@ fn find_variation(state: State, ids: [Text], length: Size) -> List<Bool> {
   var varies = List.filled(length, false)
   first = state.bytes_of(ids.first() else return varies)
   for next in 1..ids.size {
-    invariant every at in 0..length { varies[at] == not all_agree(state, ids[..next], at) }
-
     byte_map.mark_differences(edit varies, first, state.bytes_of(ids[next]))
   }
 

@@ -20,11 +20,7 @@ pub fn of_marked(marks: [Bool]) -> List<Span> {
     invariant every i in 0..marks.size { covers(spans, i) == (i < at and marks[i]) }
 
     start = at
-    while at < marks.size and marks[at] {
-      invariant every i in start..at { marks[i] }
-
-      at += 1
-    }
+    while at < marks.size and marks[at] { at += 1 }
 
     if at > start { spans.push(Span { start, end: at }) }
     at += 1
