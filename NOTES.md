@@ -26,8 +26,8 @@
 - A senior or the owner gives roles up to their own, and changes or removes only those who rank
   lower. What a removed person saved stays, under their name.
 - A model or a serial is 1 to 100 printable ASCII characters. It's trimmed and put in capitals.
-- Dumps that share a serial, or have the same bytes, count as one board. Their differences still
-  count.
+- Dumps that share a serial, or have the same bytes, count as one board, and so do those that a
+  chain of such dumps in the evidence links, in any order of upload. Their differences still count.
 - Only a dump that's labeled damaged can be repaired. If no donor is named, it's the newest dump in
   evidence.
 - An upload as healthy gets 409 `repaired` if it has the bytes of any repaired dump, or the model

@@ -1,4 +1,5 @@
 // Which dumps count as evidence, and what they show.
+import ./boards
 import ./byte_map { Correction, Kind }
 import ./dump { Dump, Layout }
 import ./state { State }
@@ -28,24 +29,6 @@ pub fn ids_for(state: State, layout: Layout) -> List<Text> {
     .all_with_key(it => it.healthy, layout)
     .keys()
     .filter(id => not state.withdrawals.has(id))
-}
-
-// Counts the boards that these dumps came from. Two reads of one board agree on its calibration, so
-// dumps that share a serial or have the same bytes count once.
-fn count_boards(dumps: [Dump]) -> Int {
-  claim result <= dumps.size
-
-  var serials = Set<Text>(), checksums = Set<Text>(), boards = 0
-
-  // Those with serials go first, since they can show that the others are all of one board.
-  for read in dumps.sorted_by(read => read.serial is none) {
-    is_known = checksums.has(read.sha256) or (read.serial is some(serial) and serials.has(serial))
-    if not is_known { boards += 1 }
-    checksums.add(read.sha256)
-    if read.serial is some(serial) { serials.add(serial) }
-  }
-
-  boards
 }
 
 // Returns whether the dumps differ at each offset. It holds only two of them in memory at a time.
@@ -94,13 +77,13 @@ pub fn learn(state: State, layout: Layout) -> LearnedMap {
   claim result.is_learned_from(state, layout)
 
   evidence = ids_for(state, layout)
-  boards = count_boards(evidence.map(id => state.labels_of(id)))
-  var kinds =
-    find_variation(state, evidence, layout.length).map(varies => byte_map.judge(varies, boards))
+  board_count = boards.count(evidence.map(id => state.labels_of(id)))
+  var kinds = find_variation(state, evidence, layout.length)
+    .map(varies => byte_map.judge(varies, board_count))
 
   corrections = corrections_for(state, layout)
   byte_map.correct(edit kinds, corrections)
-  LearnedMap { evidence, corrections, boards, kinds }
+  LearnedMap { evidence, corrections, boards: board_count, kinds }
 }
 
 // Returns whether nothing that this map came from has changed.

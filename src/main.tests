@@ -258,6 +258,19 @@ test "with too little evidence, a repair lists what it left alone" with scenario
   })
 }
 
+test "reads of one board don't pass for three, even if a later dump links them" with scenarios {
+  with_server(() => {
+    ann = hire("ann")
+    for (serial, bytes) in [("a", "C1"), ("b", "C2"), ("c", "C3"), ("a", "C2"), ("b", "C3")] {
+      expect upload(ann, "model=wm-100&condition=healthy&serial={serial}", bytes).status() == 201
+    }
+
+    made = repair(ann, save(ann, "damaged", "K9"))
+    expect made.int_at("boards") == 1 and spans_at(made, "unjudged") == "0..1"
+    expect file(ann, made.text_at("id")) == "K9".bytes
+  })
+}
+
 fn expect_conflict(reply: Reply, code: Str) {
   expect reply.status() == 409 and reply.text_at("error") == code
 }

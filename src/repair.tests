@@ -9,8 +9,10 @@ const length = 4
 // There are few values, so that dumps often agree.
 type Bits = [Bool; 4]
 type Offset = Int where 0 <= it < length
+type Serial = a | b | c | d
 
-data Upload { bits: Bits, condition: Condition, is_other_model: Bool, is_withdrawn: Bool }
+data Read { bits: Bits, serial: Serial? }
+data Upload { read: Read, condition: Condition, is_other_model: Bool, is_withdrawn: Bool }
 data Mark { first: Offset, last: Offset, kind: Kind }
 
 fn Mark.span(self) -> Span {
@@ -21,12 +23,12 @@ fn bytes_for(bits: Bits) -> List<u8> {
   bits.map(bit => if bit { u8(1) } else { u8(0) })
 }
 
-fn labels_for(model: dump.Label, condition: Condition, bytes: [u8]) -> Dump {
+fn labels_for(model: dump.Label, condition: Condition, serial: Serial?, bytes: [u8]) -> Dump {
   Dump {
     model,
     length,
     condition,
-    serial: none,
+    serial: if serial is some(given) { dump.read_label(given.name) } else { none },
     sha256: dump.checksum(bytes),
     saved_by: "ann",
     saved_at: Moment.epoch(),
@@ -35,15 +37,12 @@ fn labels_for(model: dump.Label, condition: Condition, bytes: [u8]) -> Dump {
 
 fn shop_with(uploads: [Upload], marks: [Mark], customer: [u8]) -> State {
   var state = State {}
-  labels = labels_for("M", :damaged, customer)
+  labels = labels_for("M", :damaged, none, customer)
   state.add_dump("customer", labels, customer)
   for number, upload in uploads {
-    (id, bytes) = (number.zero_pad(6), bytes_for(upload.bits))
-    state.add_dump(
-      id,
-      labels_for(if upload.is_other_model { "N" } else { "M" }, upload.condition, bytes),
-      bytes,
-    )
+    (id, bytes) = (number.zero_pad(6), bytes_for(upload.read.bits))
+    model: dump.Label = if upload.is_other_model { "N" } else { "M" }
+    state.add_dump(id, labels_for(model, upload.condition, upload.read.serial, bytes), bytes)
     if upload.is_withdrawn {
       state.withdrawals.insert(id, Withdrawal {
         reason: "",
@@ -62,13 +61,32 @@ fn shop_with(uploads: [Upload], marks: [Mark], customer: [u8]) -> State {
   state
 }
 
-fn expected_kind(healthy: [List<u8>], marks: [Mark], at: Int) -> Kind {
+// Takes a read and everything that it leads to, again and again, until none is left.
+fn boards_among(reads: [Read]) -> Int {
+  var left = copy reads, boards = 0
+  while left.pop() is some(first) {
+    boards += 1
+    var found: List<Read> = [first]
+    while found.pop() is some(one) {
+      found.extend(left.filter(other => other.is_like(one)))
+      left.retain(other => not other.is_like(one))
+    }
+  }
+
+  boards
+}
+
+fn Read.is_like(self, other: Read) -> Bool {
+  @bits == other.bits or (@serial is not none and @serial == other.serial)
+}
+
+fn expected_kind(healthy: [Read], marks: [Mark], at: Int) -> Kind {
   for mark in marks.reversed() {
     if mark.first <= at <= mark.last or mark.last <= at <= mark.first { return mark.kind }
   }
 
-  if Set.of(healthy.map(bytes => bytes[at])).size > 1 { return :unit }
-  if Set.of(healthy).size >= 3 { :fixed } else { :unknown }
+  if Set.of(healthy.map(read => read.bits[at])).size > 1 { return :unit }
+  if boards_among(healthy) >= 3 { :fixed } else { :unknown }
 }
 
 fn is_listed(spans: [Span], at: Int) -> Bool {
@@ -76,14 +94,14 @@ fn is_listed(spans: [Span], at: Int) -> Bool {
 }
 
 test "a repair matches a plain model" (
-  boards: [Bits],
+  reads: [Read],
   others: [Upload],
   marks: [Mark],
   customer: [u8; 4],
 ) {
-  // Few of `others` are evidence, so `boards` adds some that are.
-  uploads = boards.map(bits => Upload {
-    bits,
+  // Few of `others` are evidence, so `reads` adds some that are.
+  uploads = reads.map(read => Upload {
+    read,
     condition: :healthy,
     is_other_model: false,
     is_withdrawn: false,
@@ -95,16 +113,17 @@ test "a repair matches a plain model" (
         and not upload.is_other_model
         and not upload.is_withdrawn
     )
-    .map(upload => bytes_for(upload.bits))
+    .map(upload => upload.read)
 
   state = shop_with(uploads, marks, customer)
-  donor = healthy.last() else {
+  newest = healthy.last() else {
     expect draft(state, "customer", none) fails error.Error { status: 409, .. }
     return
   }
 
   made = draft(state, "customer", none)
-  findings = made.report.findings
+  (donor, findings) = (bytes_for(newest.bits), made.report.findings)
+  expect made.report.boards == boards_among(healthy)
   expect made.bytes.size == length
   for at in 0..length {
     kind = expected_kind(healthy, marks, at)
