@@ -21,6 +21,14 @@ pub spec fn all_agree(state: State, ids: [Text], at: Int) -> Bool {
   every i in 0..ids.size { byte_at(state, ids[i], at) == byte_at(state, ids[0], at) }
 }
 
+pub spec fn labels_in(state: State, ids: [Text]) -> [Dump] {
+  claim if every id in ids { state.dumps.row(id) is not none } {
+    result.size == ids.size and every i in 0..ids.size { state.dumps.row(ids[i]) == result[i] }
+  }
+
+  ids.filter_map(id => state.dumps.row(id))
+}
+
 // Returns the ids of the dumps that a map is learned from, oldest first.
 pub fn ids_for(state: State, layout: Layout) -> List<Text> {
   claim every id: Text { result.has(id) == is_evidence(state, layout, id) }
@@ -60,6 +68,7 @@ pub data LearnedMap {
 pub spec fn LearnedMap.is_learned_from(self, state: State, layout: Layout) -> Bool {
   @kinds.size == layout.length
     and @boards <= @evidence.size
+    and boards.is_count(@boards, labels_in(state, @evidence))
     and (every id: Text { @evidence.has(id) == is_evidence(state, layout, id) })
     and every at in 0..layout.length {
       if byte_map.last_word(@corrections, at) is some(kind) {
@@ -77,7 +86,9 @@ pub fn learn(state: State, layout: Layout) -> LearnedMap {
   claim result.is_learned_from(state, layout)
 
   evidence = ids_for(state, layout)
-  board_count = boards.count(evidence.map(id => state.labels_of(id)))
+  labels = evidence.map(id => state.labels_of(id))
+  board_count = boards.count(labels)
+  prove labels == labels_in(state, evidence)
   var kinds = find_variation(state, evidence, layout.length)
     .map(varies => byte_map.judge(varies, board_count))
 

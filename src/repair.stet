@@ -1,5 +1,8 @@
 // Chooses a donor for a damaged dump, and works out its repair.
+part proofs/repair
+
 import error
+import ./boards
 import ./byte_map
 import ./dump { Dump }
 import ./evidence { LearnedMap }
@@ -34,6 +37,24 @@ fn choose_donor(state: State, customer: Dump, wanted: Text?) -> Text {
   id
 }
 
+spec fn are_apart(state: State, one: Text, other: Text) -> Bool {
+  state.dumps.row(one) is some(a)
+    and state.dumps.row(other) is some(b)
+    and a.sha256 != b.sha256
+    and (a.serial is none or b.serial is none or a.serial != b.serial)
+}
+
+// Three of these dumps have neither a serial nor a checksum in common.
+spec fn has_three_apart(state: State, ids: [Text]) -> Bool {
+  any a in ids {
+    any b in ids {
+      any c in ids {
+        are_apart(state, a, b) and are_apart(state, a, c) and are_apart(state, b, c)
+      }
+    }
+  }
+}
+
 pub fn draft(state: State, damaged: Str, wanted_donor: Text?) -> Draft {
   claim if succeeds {
     state.dumps.row(damaged) == result.customer
@@ -44,14 +65,16 @@ pub fn draft(state: State, damaged: Str, wanted_donor: Text?) -> Draft {
       and graft.is_graft(result.bytes, result.report.findings, result.map.kinds, own, donated)
   }
 
-  // The harm: a customer's byte is lost only on a senior's word, or if three or more healthy dumps
-  // all have the byte that replaces it.
+  // The harm: a customer's byte is lost only on a senior's word, or if all the healthy dumps have
+  // the byte that replaces it, and three of them are of different boards.
   claim if succeeds and state.contents.row(damaged) is some(own) {
     every at in 0..own.size {
       if result.bytes[at] != own[at] and byte_map.last_word(result.map.corrections, at) != :fixed {
-        result.map.evidence.size >= 3 and every id in result.map.evidence {
-          evidence.byte_at(state, id, at) == result.bytes[at]
-        }
+        result.map.evidence.size >= 3
+          and has_three_apart(state, result.map.evidence)
+          and every id in result.map.evidence {
+            evidence.byte_at(state, id, at) == result.bytes[at]
+          }
       }
     }
   }
@@ -63,6 +86,7 @@ pub fn draft(state: State, damaged: Str, wanted_donor: Text?) -> Draft {
 
   donor = choose_donor(state, customer, wanted_donor)
   map = evidence.learn(state, customer.layout())
+  proof three_boards_are_apart(state, map.evidence, map.boards)
   grafted = graft.graft(map.kinds, customer: state.bytes_of(damaged), donor: state.bytes_of(donor))
   report = Report { damaged, donor, boards: map.boards, findings: grafted.findings }
   Draft { customer, bytes: grafted.bytes, report, map }
