@@ -26,6 +26,13 @@ pub data Correction { span: Span, kind: Kind }
 
 // What the latest correction that covers an offset says of it, if there is one.
 pub spec fn last_word(corrections: [Correction], at: Int) -> Kind? {
+  claim match corrections.find_last_where(
+    correction => correction.span.start <= at < correction.span.end
+  ) {
+    some(last) => result == corrections[last].kind
+    none => result is none
+  }
+
   last = corrections.last() else return none
   if last.span.start <= at < last.span.end { return last.kind }
   last_word(corrections[..corrections.size - 1], at)

@@ -2,7 +2,7 @@
 import ./boards
 import ./byte_map { Correction, Kind }
 import ./dump { Dump, Layout }
-import ./state { State }
+import ./state { SavedCorrection, State }
 
 pub spec fn is_evidence(state: State, layout: Layout, id: Text) -> Bool {
   state.dumps.row(id) is some(labels)
@@ -53,9 +53,63 @@ fn find_variation(state: State, ids: [Text], length: Size) -> List<Bool> {
   varies
 }
 
-// Returns a map's corrections, oldest first.
-pub fn corrections_for(state: State, layout: Layout) -> List<Correction> {
-  state.corrections.all().under(layout).values().map(saved => saved.correction)
+// What the correction that's saved under this id says of an offset, if it covers it.
+pub spec fn saved_word(state: State, layout: Layout, id: Text, at: Int) -> Kind? {
+  Correction { span, kind } = (try state.corrections.row((layout, id))).correction
+  if span.start <= at < span.end { kind } else { none }
+}
+
+// `word` is what the newest of this map's saved corrections to cover an offset says of it. It's
+// none only if none of them covers it.
+pub spec fn is_newest_word(word: Kind?, state: State, layout: Layout, at: Int) -> Bool {
+  if word is none {
+    return every id: Text { saved_word(state, layout, id, at) is none }
+  }
+
+  any id: Text {
+    saved_word(state, layout, id, at) == word and every later: Text {
+      if id < later { saved_word(state, layout, later, at) is none }
+    }
+  }
+}
+
+// Returns a map's corrections with their ids, oldest first.
+pub fn saved_corrections(state: State, layout: Layout) -> List<(Text, SavedCorrection)> {
+  claim every (id, saved) in result { state.corrections.row((layout, id)) == saved }
+  claim every id: Text {
+    if state.corrections.row((layout, id)) is some(saved) { result.has((id, saved)) }
+  }
+
+  claim every j in 0..result.size {
+    every i in 0..j { result[i].0 < result[j].0 }
+  }
+
+  rows = state.corrections.all().under(layout).to_list()
+  prove every row in rows { row.0.0 == layout }
+  prove every j in 0..rows.size {
+    every i in 0..j { rows[i].0.1 < rows[j].0.1 }
+  }
+
+  rows.map((((_, id), saved)) => (id, saved))
+}
+
+fn corrections_for(state: State, layout: Layout) -> List<Correction> {
+  claim every at in 0..layout.length {
+    is_newest_word(byte_map.last_word(result, at), state, layout, at)
+  }
+
+  rows = saved_corrections(state, layout)
+  corrections = rows.map(((_, saved)) => saved.correction)
+  prove every at in 0..layout.length {
+    is_newest_word(byte_map.last_word(corrections, at), state, layout, at)
+  } by {
+    if corrections.find_last_where(correction => correction.span.start <= at < correction.span.end)
+        is some(last) {
+      prove saved_word(state, layout, rows[last].0, at) == byte_map.last_word(corrections, at)
+    }
+  }
+
+  corrections
 }
 
 pub data LearnedMap {
@@ -70,6 +124,9 @@ pub spec fn LearnedMap.is_learned_from(self, state: State, layout: Layout) -> Bo
     and @boards <= @evidence.size
     and boards.is_count(@boards, labels_in(state, @evidence))
     and (every id: Text { @evidence.has(id) == is_evidence(state, layout, id) })
+    and (every at in 0..layout.length {
+      is_newest_word(byte_map.last_word(@corrections, at), state, layout, at)
+    })
     and every at in 0..layout.length {
       if byte_map.last_word(@corrections, at) is some(kind) {
         @kinds[at] == kind

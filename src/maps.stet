@@ -59,10 +59,8 @@ fn show(_: SignedIn<Text>, request: Request, model: WithSlashes, length: Length)
       fixed: byte_map.spans_of(map.kinds, :fixed),
       unit: byte_map.spans_of(map.kinds, :unit),
       unknown: byte_map.spans_of(map.kinds, :unknown),
-      corrections: state.corrections.all()
-        .under(layout)
-        .to_list()
-        .map((((_, id), saved)) => correction_view(id, saved)),
+      corrections: evidence.saved_corrections(state, layout)
+        .map(((id, saved)) => correction_view(id, saved)),
     }
   })
 }

@@ -4,7 +4,7 @@ part proofs/repair
 import error
 import ./boards
 import ./byte_map
-import ./dump { Dump }
+import ./dump { Dump, Layout }
 import ./evidence { LearnedMap }
 import ./graft
 import ./state { Report, State }
@@ -55,6 +55,14 @@ spec fn has_three_apart(state: State, ids: [Text]) -> Bool {
   }
 }
 
+spec fn is_protected(state: State, layout: Layout, at: Int) -> Bool {
+  any id: Text {
+    evidence.saved_word(state, layout, id, at) is some(:unit | :unknown) and every later: Text {
+      if id < later { evidence.saved_word(state, layout, later, at) != :fixed }
+    }
+  }
+}
+
 pub fn draft(state: State, damaged: Str, wanted_donor: Text?) -> Draft {
   claim if succeeds {
     state.dumps.row(damaged) == result.customer
@@ -76,6 +84,13 @@ pub fn draft(state: State, damaged: Str, wanted_donor: Text?) -> Draft {
             evidence.byte_at(state, id, at) == result.bytes[at]
           }
       }
+    }
+  }
+
+  // Nor is one lost that a saved correction protects, unless a newer one calls it fixed.
+  claim if succeeds and state.contents.row(damaged) is some(own) {
+    every at in 0..own.size {
+      if is_protected(state, result.customer.layout(), at) { result.bytes[at] == own[at] }
     }
   }
 

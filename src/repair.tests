@@ -15,6 +15,13 @@ data Read { bits: Bits, serial: Serial? }
 data Upload { read: Read, condition: Condition, is_other_model: Bool, is_withdrawn: Bool }
 data Mark { first: Offset, last: Offset, kind: Kind }
 
+// These maps' corrections are stored right next to those of the customer's, which is "M" and 4.
+table Neighbor | model: Str | length: dump.Length {
+  shorter      | "M"        | 3
+  longer       | "M"        | 40
+  longer_name  | "M4"       | 4
+}
+
 fn Mark.span(self) -> Span {
   Span { start: min(@first, @last), end: max(@first, @last) + 1 }
 }
@@ -52,13 +59,15 @@ fn shop_with(uploads: [Upload], marks: [Mark], customer: [u8]) -> State {
     }
   }
 
-  for number, mark in marks {
-    correction = Correction { span: mark.span(), kind: mark.kind }
-    saved = SavedCorrection { correction, reason: "", saved_by: "sam", saved_at: Moment.epoch() }
-    state.corrections.insert((labels.layout(), number.zero_pad(6)), saved)
-  }
+  for number, mark in marks { add_mark(edit state, labels.layout(), number, mark) }
 
   state
+}
+
+fn add_mark(edit state: State, layout: Layout, number: Int, mark: Mark) {
+  correction = Correction { span: mark.span(), kind: mark.kind }
+  saved = SavedCorrection { correction, reason: "", saved_by: "sam", saved_at: Moment.epoch() }
+  state.corrections.insert((layout, number.zero_pad(6)), saved)
 }
 
 // Takes a read and everything that it leads to, again and again, until none is left.
@@ -97,6 +106,7 @@ test "a repair matches a plain model" (
   reads: [Read],
   others: [Upload],
   marks: [Mark],
+  other_marks: [(Neighbor, Mark)],
   customer: [u8; 4],
 ) {
   // Few of `others` are evidence, so `reads` adds some that are.
@@ -115,7 +125,11 @@ test "a repair matches a plain model" (
     )
     .map(upload => upload.read)
 
-  state = shop_with(uploads, marks, customer)
+  var state = shop_with(uploads, marks, customer)
+  for number, (map, mark) in other_marks {
+    add_mark(edit state, Layout { model: map.model, length: map.length }, number, mark)
+  }
+
   newest = healthy.last() else {
     expect draft(state, "customer", none) fails error.Error { status: 409, .. }
     return
