@@ -36,9 +36,25 @@ pub data Dump {
 pub data Layout { model: Label, length: Length }
 pub Layout is Ordered
 
-pub fn Dump.layout(self) -> Layout { Layout { model: @model, length: @length } }
+pub fn Dump.layout(self) -> Layout {
+  claim result.model == @model and result.length == @length
 
-pub fn checksum(bytes: [u8]) -> Text { codec.hex(sha256.sha256(bytes)) }
+  Layout { model: @model, length: @length }
+}
+
+pub spec fn is_checksum(text: Str, bytes: [u8]) -> Bool {
+  text.bytes == codec.hex_of(sha256.sha256_of(bytes))
+}
+
+pub spec fn Dump.describes(self, bytes: [u8]) -> Bool {
+  @length == bytes.size and is_checksum(@sha256, bytes)
+}
+
+pub fn checksum(bytes: [u8]) -> Text {
+  claim is_checksum(result, bytes)
+
+  codec.hex(sha256.sha256(bytes))
+}
 
 expect read_label(" wae28468gb/01\n") == "WAE28468GB/01"
 expect read_label(each("", "  ", "a\tb", "é")) is none

@@ -241,6 +241,8 @@ test "a repair keeps the customer's own bytes, and takes the rest from the donor
     power_loss()
     start([])
     expect ann.get(made.text_at("file")).body == "AB97CDz."
+    expect ann.get("/dumps/{made.text_at("id")}").text_at("sha256")
+      == "ea6a2537ac7ad205e5f61573efbd4a35bb652d31e1a3faedc8f253688524721a"
     expect ann.get("/repairs/{made.text_at("id")}").body == made.body
     expect ann.get("/repairs/{damaged}").status() == 404
     expect file(ann, damaged) == "??97C?z.".bytes and file(ann, healthy[2]) == "AB31CDy.".bytes

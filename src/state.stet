@@ -60,6 +60,17 @@ pub State is store.Tables
 
 pub const database = saved_state.Database<State>.new()
 
+// Every dump has its bytes, and its length and checksum are theirs.
+pub spec fn State.is_valid(self) -> Bool {
+  every id: Text {
+    if @dumps.row(id) is some(labels) {
+      @contents.row(id) is some(bytes) and labels.describes(bytes)
+    }
+  }
+}
+
+pub proof fn new_state_is_valid() { claim State {}.is_valid() }
+
 // A dump's labels and its bytes are always saved together, by this.
 pub fn State.add_dump(edit self, id: Str, take labels: Dump, take bytes: List<u8>) {
   require bytes.size == labels.length
@@ -150,5 +161,10 @@ pub State is saved_state.Stored {
 
     kept_corrections_fit = tx.keeps_rule("a correction is inside its map", corrections_fit)
     proved require kept_corrections_fit
+
+    // This is proved and not guarded, so that no change has to wait while a dump is hashed.
+    if not tx.skips_proof {
+      proved require if before.is_valid() { after.is_valid() }
+    }
   }
 }
