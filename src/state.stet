@@ -93,6 +93,16 @@ pub fn State.bytes_of(self, id: Str) -> List<u8> {
 // Returns whether a dump is a copy of a repaired one, or was read from a board that has been
 // repaired. Its fixed bytes would be a donor's, so as evidence it would only confirm that donor.
 pub fn State.comes_from_repair(self, labels: Dump) -> Bool {
+  // The rules and the upload both call this, so they'd share a mistake in it.
+  claim result == any id: Text {
+    @dumps.row(id) is some(saved)
+      and saved.condition is :repaired
+      and (saved.sha256 == labels.sha256
+        or (saved.model == labels.model
+          and saved.serial is not none
+          and saved.serial == labels.serial))
+  }
+
   if @dumps.count_by(it => it.repaired_checksum, labels.sha256) > 0 { return true }
   serial = labels.serial else return false
   @dumps.count_by(it => it.repaired_board, (labels.model, serial)) > 0
@@ -162,9 +172,27 @@ pub State is saved_state.Stored {
     kept_corrections_fit = tx.keeps_rule("a correction is inside its map", corrections_fit)
     proved require kept_corrections_fit
 
-    // This is proved and not guarded, so that no change has to wait while a dump is hashed.
+    // These are proved and not guarded, so that no change has to wait while dumps are hashed or
+    // read.
     if not tx.skips_proof {
       proved require if before.is_valid() { after.is_valid() }
+      proved require if before.is_valid() { passes_off_no_repair(before, after) }
+    }
+  }
+}
+
+// The harm: no new healthy dump has the very bytes of a repaired one, or is of the same board.
+spec fn passes_off_no_repair(before: State, after: State) -> Bool {
+  every id: Text {
+    if before.dumps.row(id) is none
+        and after.dumps.row(id) is some(new)
+        and new.condition is :healthy {
+      every earlier: Text {
+        if before.dumps.row(earlier) is some(repaired) and repaired.condition is :repaired {
+          after.contents.row(id) != before.contents.row(earlier)
+            and (new.serial is none or new.serial != repaired.serial or new.model != repaired.model)
+        }
+      }
     }
   }
 }

@@ -86,6 +86,21 @@ test "nothing that comes from a repair is saved as healthy" {
     == "nothing that comes from a repair is saved as healthy"
 }
 
+test "a repair is recognized by its checksum, or by its model and serial" {
+  var state = State {}
+  condition = each(Condition.all)
+  state.add_dump("saved", Dump { ..sample(condition), serial: "S1", sha256: "x" }, [1, 4])
+  state.add_dump("unnamed", sample(:repaired), [1, 5])
+
+  read = Dump { ..sample(:healthy), sha256: "y" }
+  is_repaired = condition is :repaired
+  expect state.comes_from_repair(Dump { ..read, model: "DW-7", sha256: "x" }) == is_repaired
+  expect state.comes_from_repair(Dump { ..read, serial: "S1" }) == is_repaired
+  expect not state.comes_from_repair(Dump { ..read, model: "DW-7", serial: "S1" })
+  expect not state.comes_from_repair(Dump { ..read, serial: "S2" })
+  expect not state.comes_from_repair(read)
+}
+
 fn add_correction(edit state: State, start: Size, end: Size) {
   correction = Correction { span: Span { start, end }, kind: :unit }
   saved = SavedCorrection { correction, reason: "", saved_by: "ann", saved_at: Moment.epoch() }
