@@ -42,6 +42,7 @@ pub fn ids_for(state: State, layout: Layout) -> List<Text> {
 // Returns whether the dumps differ at each offset. It holds only two of them in memory at a time.
 fn find_variation(state: State, ids: [Text], length: Size) -> List<Bool> {
   claim result.size == length
+  claim every id in ids { state.contents.row(id) is not none }
   claim every at in 0..length { result[at] == not all_agree(state, ids, at) }
 
   var varies = List.filled(length, false)
@@ -122,6 +123,7 @@ pub data LearnedMap {
 pub spec fn LearnedMap.is_learned_from(self, state: State, layout: Layout) -> Bool {
   @kinds.size == layout.length
     and @boards <= @evidence.size
+    and (every id in @evidence { state.contents.row(id) is not none })
     and boards.is_count(@boards, labels_in(state, @evidence))
     and (every id: Text { @evidence.has(id) == is_evidence(state, layout, id) })
     and (every at in 0..layout.length {
@@ -156,5 +158,11 @@ pub fn learn(state: State, layout: Layout) -> LearnedMap {
 
 // Returns whether nothing that this map came from has changed.
 pub fn LearnedMap.is_current(self, state: State, layout: Layout) -> Bool {
+  claim every earlier: State {
+    if result and @is_learned_from(earlier, layout) and state.keeps_dumps_of(earlier) {
+      @is_learned_from(state, layout)
+    }
+  }
+
   @evidence == ids_for(state, layout) and @corrections == corrections_for(state, layout)
 }

@@ -1,4 +1,4 @@
-// Chooses a donor for a damaged dump, and works out its repair.
+// Chooses a donor for a damaged dump, works out its repair, and saves that.
 part proofs/repair
 
 import error
@@ -9,12 +9,34 @@ import ./evidence { LearnedMap }
 import ./graft
 import ./state { Report, State }
 
-// A repair that hasn't been saved yet.
-pub data Draft { customer: Dump, bytes: List<u8>, report: Report, map: LearnedMap }
+// This file and report are right for the dumps and corrections that are in this state.
+pub spec fn is_repair(state: State, bytes: [u8], report: Report, map: LearnedMap) -> Bool {
+  state.dumps.row(report.damaged) is some(customer)
+    and customer.condition is :damaged
+    and map.is_learned_from(state, customer.layout())
+    and report.boards == map.boards
+    and evidence.is_evidence(state, customer.layout(), report.donor)
+    and state.contents.row(report.damaged) is some(own)
+    and state.contents.row(report.donor) is some(donated)
+    and graft.is_graft(bytes, report.findings, map.kinds, own, donated)
+}
+
+// A repair that hasn't been saved yet. No other module can make one, or alter it on its way to
+// `save`.
+pub type Draft {
+  pub readonly bytes: List<u8>,
+  pub readonly report: Report,
+  sha256: Text,
+  map: LearnedMap,
+  read_from: ProofOnly<State>,
+}
+  claim is_repair(@read_from, @bytes, @report, @map)
+  claim dump.is_checksum(@sha256, @bytes)
 
 // Without a `wanted` donor, this takes the newest dump that's evidence.
 fn choose_donor(state: State, customer: Dump, wanted: Text?) -> Text {
   claim if succeeds { evidence.is_evidence(state, customer.layout(), result) }
+  claim if succeeds and wanted is some(id) { result == id }
 
   candidates = evidence.ids_for(state, customer.layout())
   id = wanted else {
@@ -65,12 +87,9 @@ spec fn is_protected(state: State, layout: Layout, at: Int) -> Bool {
 
 pub fn draft(state: State, damaged: Str, wanted_donor: Text?) -> Draft {
   claim if succeeds {
-    state.dumps.row(damaged) == result.customer
-      and result.map.is_learned_from(state, result.customer.layout())
-      and evidence.is_evidence(state, result.customer.layout(), result.report.donor)
-      and state.contents.row(damaged) is some(own)
-      and state.contents.row(result.report.donor) is some(donated)
-      and graft.is_graft(result.bytes, result.report.findings, result.map.kinds, own, donated)
+    identical(result.read_from, state)
+      and result.report.damaged == damaged
+      and (wanted_donor is none or wanted_donor == result.report.donor)
   }
 
   // The harm: a customer's byte is lost only on a senior's word, or if all the healthy dumps have
@@ -88,9 +107,11 @@ pub fn draft(state: State, damaged: Str, wanted_donor: Text?) -> Draft {
   }
 
   // Nor is one lost that a saved correction protects, unless a newer one calls it fixed.
-  claim if succeeds and state.contents.row(damaged) is some(own) {
+  claim if succeeds
+      and state.dumps.row(damaged) is some(labels)
+      and state.contents.row(damaged) is some(own) {
     every at in 0..own.size {
-      if is_protected(state, result.customer.layout(), at) { result.bytes[at] == own[at] }
+      if is_protected(state, labels.layout(), at) { result.bytes[at] == own[at] }
     }
   }
 
@@ -104,5 +125,28 @@ pub fn draft(state: State, damaged: Str, wanted_donor: Text?) -> Draft {
   proof three_boards_are_apart(state, map.evidence, map.boards)
   grafted = graft.graft(map.kinds, customer: state.bytes_of(damaged), donor: state.bytes_of(donor))
   report = Report { damaged, donor, boards: map.boards, findings: grafted.findings }
-  Draft { customer, bytes: grafted.bytes, report, map }
+  sha256 = dump.checksum(grafted.bytes)
+  Draft { bytes: grafted.bytes, report, sha256, map, read_from: proof_only(state) }
+}
+
+// Saves a draft's file as a repaired dump, and its report under the same id.
+pub fn save(edit state: State, id: Str, made: Draft, saved_by: Str, saved_at: Moment) {
+  claim if succeeds {
+    state.contents.row(id) == made.bytes and state.reports.row(id) == made.report
+  }
+
+  // Other changes may have come since the draft, and `State.rules` proves that each of them kept
+  // every dump. Whatever else they did, a repair that's saved is right for the map as it is now.
+  claim if succeeds and (old state).keeps_dumps_of(made.read_from) {
+    is_repair(old state, made.bytes, made.report, made.map)
+  }
+
+  customer = state.labels_of(made.report.damaged)
+  if not made.map.is_current(state, customer.layout()) {
+    fail error.conflict("the map changed meanwhile, so ask again", code: "map_changed")
+  }
+
+  labels = Dump { ..customer, condition: :repaired, sha256: made.sha256, saved_by, saved_at }
+  state.add_dump(id, labels, made.bytes)
+  state.reports.insert(id, made.report)
 }

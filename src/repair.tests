@@ -50,18 +50,16 @@ fn shop_with(uploads: [Upload], marks: [Mark], customer: [u8]) -> State {
     (id, bytes) = (number.zero_pad(6), bytes_for(upload.read.bits))
     model: dump.Label = if upload.is_other_model { "N" } else { "M" }
     state.add_dump(id, labels_for(model, upload.condition, upload.read.serial, bytes), bytes)
-    if upload.is_withdrawn {
-      state.withdrawals.insert(id, Withdrawal {
-        reason: "",
-        saved_by: "sam",
-        saved_at: Moment.epoch(),
-      })
-    }
+    if upload.is_withdrawn { withdraw(edit state, id) }
   }
 
   for number, mark in marks { add_mark(edit state, labels.layout(), number, mark) }
 
   state
+}
+
+fn withdraw(edit state: State, id: Str) {
+  state.withdrawals.insert(id, Withdrawal { reason: "", saved_by: "sam", saved_at: Moment.epoch() })
 }
 
 fn add_mark(edit state: State, layout: Layout, number: Int, mark: Mark) {
@@ -145,5 +143,49 @@ test "a repair matches a plain model" (
     expect is_listed(findings.unit, at) == (kind is :unit)
     expect is_listed(findings.unjudged, at) == (kind is :unknown)
     expect is_listed(findings.changed, at) == (made.bytes[at] != customer[at])
+  }
+}
+
+table Meanwhile        | changes_map: Bool {
+  healthy_upload       | true
+  withdrawal           | true
+  reinstatement        | true
+  correction           | true
+  removed_correction   | true
+  damaged_upload       | false
+  other_model_upload   | false
+  other_map_correction | false
+  same_repair          | false
+}
+
+test "a draft is saved as it is, unless its map has changed meanwhile" {
+  read = Read { bits: [true; 4], serial: none }
+  kept = Upload { read, condition: :healthy, is_other_model: false, is_withdrawn: false }
+  mark = Mark { first: 0, last: 1, kind: :fixed }
+  var state = shop_with([kept, kept, Upload { ..kept, is_withdrawn: true }], [mark], [7, 7, 7, 7])
+  made = draft(state, "customer", none)
+
+  (change, new) = (each(Meanwhile.all), bytes_for([false; 4]))
+  match change {
+    :healthy_upload => state.add_dump("new", labels_for("M", :healthy, none, new), new)
+    :withdrawal => withdraw(edit state, "000000")
+    :reinstatement => state.withdrawals.remove("000002")
+    :correction =>
+      add_mark(edit state, Layout { model: "M", length }, 1, Mark { ..mark, kind: :unit })
+    :removed_correction => state.corrections.remove((Layout { model: "M", length }, "000000"))
+    :damaged_upload => state.add_dump("new", labels_for("M", :damaged, none, new), new)
+    :other_model_upload => state.add_dump("new", labels_for("N", :healthy, none, new), new)
+    :other_map_correction => add_mark(edit state, Layout { model: "N", length }, 1, mark)
+    :same_repair => save(edit state, "first", made, "bo", Moment.epoch())
+  }
+
+  if change.changes_map {
+    expect save(edit state, "repair", made, "ann", Moment.epoch()) fails error.Error {
+      status: 409,
+      ..,
+    }
+  } else {
+    save(edit state, "repair", made, "ann", Moment.epoch())
+    expect state.bytes_of("repair") == [1, 1, 7, 7] and state.reports.get("repair") == made.report
   }
 }

@@ -4,7 +4,6 @@ import json { Json }
 import server/http { Created, Reply, Request, Response, SignedIn }
 import server/verbs { Verbs }
 import ./accounts
-import ./dump { Dump }
 import ./graft { Findings }
 import ./repair
 import ./spans { Span }
@@ -37,24 +36,10 @@ fn create(caller: SignedIn<Text>, request: Request, new: NewRepair) -> Response 
   // Learning a map reads all of its evidence, so it's done before the change, which others wait
   // for.
   draft = database.read(request, state => repair.draft(state, new.damaged, new.donor))
-  sha256 = dump.checksum(draft.bytes)
 
   database.write(request, caller, (state, tx) => {
-    if not draft.map.is_current(state, draft.customer.layout()) {
-      fail error.conflict("the map changed meanwhile, so ask again", code: "map_changed")
-    }
-
     id = tx.new_id()
-    labels = Dump {
-      ..draft.customer,
-      condition: :repaired,
-      sha256,
-      saved_by: accounts.name_of_caller(tx),
-      saved_at: tx.now,
-    }
-
-    state.add_dump(id, labels, draft.bytes)
-    state.reports.insert(id, draft.report)
+    repair.save(edit state, id, draft, accounts.name_of_caller(tx), tx.now)
     Created(view(id, draft.report)).respond()
   })
 }

@@ -71,6 +71,13 @@ pub spec fn State.is_valid(self) -> Bool {
 
 pub proof fn new_state_is_valid() { claim State {}.is_valid() }
 
+pub spec fn State.keeps_dumps_of(self, earlier: State) -> Bool {
+  every id: Text {
+    (earlier.dumps.row(id) is none or @dumps.row(id) == earlier.dumps.row(id))
+      and (earlier.contents.row(id) is none or @contents.row(id) == earlier.contents.row(id))
+  }
+}
+
 // A dump's labels and its bytes are always saved together, by this.
 pub fn State.add_dump(edit self, id: Str, take labels: Dump, take bytes: List<u8>) {
   require bytes.size == labels.length
@@ -175,6 +182,7 @@ pub State is saved_state.Stored {
     // These are proved and not guarded, so that no change has to wait while dumps are hashed or
     // read.
     if not tx.skips_proof {
+      proved require after.keeps_dumps_of(before)
       proved require if before.is_valid() { after.is_valid() }
       proved require if before.is_valid() { passes_off_no_repair(before, after) }
     }
