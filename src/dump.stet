@@ -38,7 +38,6 @@ pub Layout is Ordered
 
 pub fn Dump.layout(self) -> Layout {
   claim result.model == @model and result.length == @length
-  claim never panics
 
   Layout { model: @model, length: @length }
 }

@@ -7,6 +7,44 @@ import ./spans { Span }
 // - `changed`: where the repair file differs from it.
 pub data Findings { unit: List<Span>, unjudged: List<Span>, changed: List<Span> }
 
+// Returns whether a file is the donor's, with the customer's bytes in each stretch that was kept.
+// This checks what `graft` made, so it shares no code with it.
+pub fn Findings.account_for(self, file: [u8], customer: [u8], donor: [u8]) -> Bool {
+  claim result
+    == (file.size == customer.size
+      and file.size == donor.size
+      and (every span in @unit { span.end <= file.size })
+      and (every span in @unjudged { span.end <= file.size })
+      and every at in 0..file.size {
+        is_kept = spans.covers(@unit, at) or spans.covers(@unjudged, at)
+        file[at] == if is_kept { customer[at] } else { donor[at] }
+      })
+
+  var expected = copy donor
+  customer.size == donor.size
+    and copy_stretches(edit expected, customer, @unit)
+    and copy_stretches(edit expected, customer, @unjudged)
+    and expected == file
+}
+
+// Returns false if a stretch runs past the end.
+fn copy_stretches(edit to: [u8], from: [u8], stretches: [Span]) -> Bool {
+  require to.size == from.size
+  claim result == every span in stretches { span.end <= from.size }
+  claim if result {
+    every at in 0..to.size {
+      to[at] == if spans.covers(stretches, at) { from[at] } else { (old to)[at] }
+    }
+  }
+
+  for span in stretches {
+    if span.end > from.size { return false }
+    for at in span.start..span.end { to[at] = from[at] }
+  }
+
+  true
+}
+
 pub data Grafted { bytes: List<u8>, findings: Findings }
 
 pub spec fn is_graft(

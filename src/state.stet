@@ -159,8 +159,23 @@ pub State is saved_state.Stored {
         and donor.length == customer.length
     })
 
-    // This one is only guarded, since the donor is chosen before the change begins.
-    tx.guard_rule("a donor is a healthy dump of the same model and length", donors_match)
+    kept_donors_match =
+      tx.keeps_rule("a donor is a healthy dump of the same model and length", donors_match)
+    proved require kept_donors_match
+
+    // This one is only guarded, since the two dumps are read before the change begins.
+    files_match = reports.all_changes(before.reports, (id, _, new) => {
+      report = new else return true
+      file = contents.get(id) else return false
+      customer = contents.get(report.damaged) else return false
+      donor = contents.get(report.donor) else return false
+      report.findings.account_for(file, customer, donor)
+    })
+
+    tx.guard_rule(
+      "a repair file keeps what its report says, and is otherwise the donor's",
+      files_match,
+    )
 
     is_senior = tx.role >= Role.senior.rank
     seniors_correct = corrections.all_changes(before.corrections, (_, _, _) => is_senior)

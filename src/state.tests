@@ -16,8 +16,12 @@ fn sample(condition: Condition) -> Dump {
 }
 
 fn add_repair(edit state: State, id: Str, donor: Str) {
-  findings = Findings { unit: [], unjudged: [], changed: [] }
-  state.add_dump(id, sample(:repaired), [1, 4])
+  findings = Findings { unit: [Span { start: 1, end: 2 }], unjudged: [], changed: [] }
+  add_repair_file(edit state, id, donor, [1, 4], findings)
+}
+
+fn add_repair_file(edit state: State, id: Str, donor: Str, file: [u8], findings: Findings) {
+  state.add_dump(id, Dump { ..sample(:repaired), length: file.size }, file)
   state.reports.insert(id, Report { damaged: "damaged", donor, boards: 1, findings })
 }
 
@@ -67,6 +71,24 @@ test "a donor is a healthy dump of the same model and length" {
       state.add_dump("other", other, List.filled(other.length, u8(0)))
       add_repair(edit state, "new", donor: "other")
     }) == rule
+  }
+}
+
+// The donor is [1, 2], and the customer's dump is [3, 4].
+test "a repair file keeps what its report says, and is otherwise the donor's" {
+  rule = "a repair file keeps what its report says, and is otherwise the donor's"
+  (end, is_unit) = (each(2, 3), each(true, false))
+  kept: List<Span> = [Span { start: 1, end }]
+  findings = if is_unit {
+    Findings { unit: kept, unjudged: [], changed: [] }
+  } else {
+    Findings { unit: [], unjudged: kept, changed: [] }
+  }
+
+  files: List<List<u8>> = [[1, 4], [1, 2], [3, 4], [1, 3], [9, 4], [1], [1, 4, 0]]
+  for file in files {
+    broken = broken_rule(state => add_repair_file(edit state, "new", "healthy", file, findings))
+    if file == [1, 4] and end == 2 { expect broken is none } else { expect broken == rule }
   }
 }
 
