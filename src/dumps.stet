@@ -55,6 +55,17 @@ fn optional_label_in(field: Str, typed: Text?) -> Label? { label_in(field, try t
 data Labels is http.Query { model: Text, condition: Condition, serial: Text? }
 
 fn upload(caller: SignedIn<Text>, request: Request, labels: Labels, body: http.Body) -> Response {
+  claim before State.add_dump(_, _, saved, bytes) {
+    bytes == body.bytes
+      and saved.condition == labels.condition
+      and dump.read_label(labels.model) == saved.model
+      and if labels.serial is some(typed) {
+        saved.serial == dump.read_label(typed)
+      } else {
+        saved.serial is none
+      }
+  }
+
   model = label_in("model", labels.model)
   serial = optional_label_in("serial", labels.serial)
   length = Length.of(body.bytes.size) else fail error.bad_request("the dump is empty")
@@ -120,8 +131,20 @@ fn show(_: SignedIn<Text>, request: Request, id: Str) -> DumpView {
 }
 
 fn download(_: SignedIn<Text>, request: Request, id: Str) -> Response {
-  bytes = database.read(request, state => error.found(state.contents.get(id)))
+  claim if succeeds {
+    any find_file(state, _) returned _ {
+      state.contents.row(id) is some(saved) and result.bytes() is some(sent) and sent == saved
+    }
+  }
+
+  bytes = database.read(request, state => find_file(state, id))
   http.user_file_download("application/octet-stream", "{id}.bin", bytes)
+}
+
+fn find_file(state: State, id: Str) -> List<u8> {
+  claim if state.contents.row(id) is some(saved) { succeeds and result == saved } else { fails }
+
+  error.found(state.contents.get(id))
 }
 
 data NewWithdrawal is Json { reason: Reason = "" }

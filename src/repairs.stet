@@ -26,6 +26,11 @@ data RepairView is Json {
 }
 
 fn view(id: Str, report: Report) -> RepairView {
+  claim result.id == id and result.file == "/dumps/{id}/file"
+  claim result.unit == report.findings.unit
+    and result.unjudged == report.findings.unjudged
+    and result.changed == report.findings.changed
+
   Report { damaged, donor, boards, findings: Findings { unit, unjudged, changed } } = report
   RepairView { id, file: "/dumps/{id}/file", damaged, donor, boards, unit, unjudged, changed }
 }
@@ -33,9 +38,20 @@ fn view(id: Str, report: Report) -> RepairView {
 data NewRepair is Json { damaged: Text, donor: Text? }
 
 fn create(caller: SignedIn<Text>, request: Request, new: NewRepair) -> Response {
+  // What's saved is the repair that was asked for, and the reply is made from what was saved.
+  claim before repair.save(_, _, made, _, _) {
+    made.report.damaged == new.damaged and (new.donor is none or new.donor == made.report.donor)
+  }
+
+  claim before view(shown, report) {
+    any repair.save(_, saved, made, _, _) returned _ { saved == shown and made.report == report }
+  }
+
   // Learning a map reads all of its evidence, so it's done before the change, which others wait
   // for.
   draft = database.read(request, state => repair.draft(state, new.damaged, new.donor))
+  prove draft.report.damaged == new.damaged
+  prove new.donor is none or new.donor == draft.report.donor
 
   database.write(request, caller, (state, tx) => {
     id = tx.new_id()

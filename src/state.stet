@@ -81,6 +81,7 @@ pub spec fn State.keeps_dumps_of(self, earlier: State) -> Bool {
 // A dump's labels and its bytes are always saved together, by this.
 pub fn State.add_dump(edit self, id: Str, take labels: Dump, take bytes: List<u8>) {
   require bytes.size == labels.length
+  claim @dumps.row(id) == old labels and @contents.row(id) == old bytes
 
   @dumps.insert(id, labels)
   @contents.insert(id, bytes)
