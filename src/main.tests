@@ -4,7 +4,9 @@ import tasks
 import server/access_test { Customer }
 import server/request_search
 import server/scenarios { Reply, TestClient, anonymous, as_user, power_loss, start }
-import ./dump
+import ./dump { Condition }
+import ./plain { Mark, Read }
+import ./spans { Span }
 
 fn with_server(scene: fn()) {
   scenarios.run(main, settings: ["OWNER_NAME=owner", "OWNER_PASSWORD=owner password"], scene)
@@ -429,6 +431,139 @@ test "a withdrawn dump is kept, but is neither evidence nor a donor" with scenar
 
     expect [ann, sam, sam].map(client => client.delete(path).status()) == [403, 204, 404]
     expect map_of(ann, 8) == "fixed [] unit [0..8] unknown []"
+  })
+}
+
+type Appliance = washer | dryer
+
+data PlainDump {
+  id: Text,
+  appliance: Appliance,
+  read: Read,
+  condition: Condition,
+  is_withdrawn: Bool = false,
+}
+
+data PlainMark { id: Text, appliance: Appliance, mark: Mark }
+
+// What the server should hold. Each method that takes a client makes a call and checks its reply.
+data PlainShop { dumps: List<PlainDump> = [], marks: List<PlainMark> = [] }
+
+fn PlainShop.evidence(self, appliance: Appliance) -> List<PlainDump> {
+  @dumps.filter(
+    it => it.appliance == appliance and it.condition is :healthy and not it.is_withdrawn
+  )
+}
+
+fn PlainShop.upload(
+  edit self,
+  client: TestClient,
+  appliance: Appliance,
+  read: Read,
+  condition: Condition,
+) {
+  serial = if read.serial is some(given) { "&serial={given.name}" } else { "" }
+  labels = "model={appliance.name}&condition={condition.name}{serial}"
+  reply = upload(client, labels, plain.bytes_for(read.bits))
+  is_repaired = @dumps.any(it => {
+    is_same_board =
+      it.appliance == appliance and read.serial is not none and it.read.serial == read.serial
+    it.condition is :repaired and (is_same_board or it.read.bits == read.bits)
+  })
+
+  if condition is :healthy and is_repaired { return expect_conflict(reply, "repaired") }
+  @dumps.push(PlainDump { id: reply.text_at("id"), appliance, read, condition })
+}
+
+fn PlainShop.correct(edit self, client: TestClient, appliance: Appliance, mark: Mark) {
+  reply = correct(client, mark.span().start, mark.span().end, mark.kind.name, "{appliance.name}/4")
+  expect reply.status() == if @evidence(appliance).is_empty() { 404 } else { 201 }
+  if reply.status() == 201 {
+    @marks.push(PlainMark { id: reply.text_at("id"), appliance, mark })
+  }
+}
+
+fn is_listed(reply: Reply, field: Str, at: Int) -> Bool {
+  json.decode<List<Span>>(reply.json_at(field)).any(span => span.start <= at < span.end)
+}
+
+fn PlainShop.repair(edit self, client: TestClient, appliance: Appliance, customer: Read) {
+  @upload(client, appliance, customer, :damaged)
+  reply = repair(client, @dumps[@dumps.size - 1].id)
+  healthy = @evidence(appliance).map(it => it.read)
+  donor = healthy.last() else return expect_conflict(reply, "no_donor")
+  expect reply.int_at("boards") == plain.boards_among(healthy)
+
+  marks = @marks.filter(it => it.appliance == appliance).map(it => it.mark)
+  var read = customer
+  for at in 0..plain.length {
+    kind = plain.expected_kind(healthy, marks, at)
+    if kind is :fixed { read.bits[at] = donor.bits[at] }
+    expect is_listed(reply, "unit", at) == (kind is :unit)
+    expect is_listed(reply, "unjudged", at) == (kind is :unknown)
+    expect is_listed(reply, "changed", at) == (read.bits[at] != customer.bits[at])
+  }
+
+  id = reply.text_at("id")
+  expect client.get(reply.text_at("file")).bytes() == plain.bytes_for(read.bits)
+  expect client.get("/repairs/{id}").body == reply.body
+  @dumps.push(PlainDump { id, appliance, read, condition: :repaired })
+}
+
+// A number picks one of the dumps or corrections so far.
+type Action =
+  | upload(Appliance, Read, Condition)
+  | upload_as_healthy(u8)
+  | withdraw_or_reinstate(u8)
+  | correct(Appliance, Mark)
+  | remove_correction(u8)
+  | repair(Appliance, Read)
+  | lose_power
+
+fn PlainShop.act(edit self, client: TestClient, action: Action) {
+  match action {
+    :upload(appliance, read, condition) => @upload(client, appliance, read, condition)
+    :upload_as_healthy(pick) => if not @dumps.is_empty() {
+      again = @dumps[Int(pick) % @dumps.size]
+      @upload(client, again.appliance, again.read, :healthy)
+    }
+    :withdraw_or_reinstate(pick) => if not @dumps.is_empty() {
+      edit picked = @dumps[Int(pick) % @dumps.size]
+      path = "/dumps/{picked.id}/withdrawal"
+      reply = if picked.is_withdrawn { client.delete(path) } else { client.put(path, `{}`) }
+      expect reply.status() == if picked.condition is :healthy { 204 } else { 409 }
+      if picked.condition is :healthy { picked.is_withdrawn = not picked.is_withdrawn }
+    }
+    :correct(appliance, mark) => @correct(client, appliance, mark)
+    :remove_correction(pick) => if not @marks.is_empty() {
+      gone = @marks.remove(Int(pick) % @marks.size)
+      expect client.delete("/maps/{gone.appliance.name}/4/corrections/{gone.id}").status() == 204
+    }
+    :repair(appliance, customer) => @repair(client, appliance, customer)
+    :lose_power => {
+      power_loss()
+      start([])
+    }
+  }
+}
+
+type Stock = List<Read> where it.size <= 5
+type Actions = List<Action> where it.size <= 16
+
+test "the server saves and sends what a plain model does" (
+  stock: Stock,
+  actions: Actions,
+  last: Read,
+) with scenarios {
+  with_server(() => {
+    owner = log_in("owner")
+    var shop = PlainShop {}
+    for read in stock { shop.upload(owner, :washer, read, :healthy) }
+    for action in actions { shop.act(owner, action) }
+    for appliance in Appliance.all { shop.repair(owner, appliance, last) }
+    for saved in shop.dumps {
+      expect file(owner, saved.id) == plain.bytes_for(saved.read.bits)
+    }
   })
 }
 

@@ -1,33 +1,16 @@
-// Compares repairs with a plain model, which works out each byte by itself from the spec's words.
-import ./byte_map { Correction, Kind }
+import ./byte_map { Correction }
 import ./dump { Condition }
+import ./plain { Mark, Read, Serial, boards_among, bytes_for, expected_kind, length }
 import ./spans { Span }
 import ./state { SavedCorrection, Withdrawal }
 
-const length = 4
-
-// There are few values, so that dumps often agree.
-type Bits = [Bool; 4]
-type Offset = Int where 0 <= it < length
-type Serial = a | b | c | d
-
-data Read { bits: Bits, serial: Serial? }
 data Upload { read: Read, condition: Condition, is_other_model: Bool, is_withdrawn: Bool }
-data Mark { first: Offset, last: Offset, kind: Kind }
 
 // These maps' corrections are stored right next to those of the customer's, which is "M" and 4.
 table Neighbor | model: Str | length: dump.Length {
   shorter      | "M"        | 3
   longer       | "M"        | 40
   longer_name  | "M4"       | 4
-}
-
-fn Mark.span(self) -> Span {
-  Span { start: min(@first, @last), end: max(@first, @last) + 1 }
-}
-
-fn bytes_for(bits: Bits) -> List<u8> {
-  bits.map(bit => if bit { u8(1) } else { u8(0) })
 }
 
 fn labels_for(model: dump.Label, condition: Condition, serial: Serial?, bytes: [u8]) -> Dump {
@@ -66,34 +49,6 @@ fn add_mark(edit state: State, layout: Layout, number: Int, mark: Mark) {
   correction = Correction { span: mark.span(), kind: mark.kind }
   saved = SavedCorrection { correction, reason: "", saved_by: "sam", saved_at: Moment.epoch() }
   state.corrections.insert((layout, number.zero_pad(6)), saved)
-}
-
-// Takes a read and everything that it leads to, again and again, until none is left.
-fn boards_among(reads: [Read]) -> Int {
-  var left = copy reads, boards = 0
-  while left.pop() is some(first) {
-    boards += 1
-    var found: List<Read> = [first]
-    while found.pop() is some(one) {
-      found.extend(left.filter(other => other.is_like(one)))
-      left.retain(other => not other.is_like(one))
-    }
-  }
-
-  boards
-}
-
-fn Read.is_like(self, other: Read) -> Bool {
-  @bits == other.bits or (@serial is not none and @serial == other.serial)
-}
-
-fn expected_kind(healthy: [Read], marks: [Mark], at: Int) -> Kind {
-  for mark in marks.reversed() {
-    if mark.first <= at <= mark.last or mark.last <= at <= mark.first { return mark.kind }
-  }
-
-  if Set.of(healthy.map(read => read.bits[at])).size > 1 { return :unit }
-  if boards_among(healthy) >= 3 { :fixed } else { :unknown }
 }
 
 fn is_listed(spans: [Span], at: Int) -> Bool {
