@@ -71,11 +71,6 @@ pub fn count(dumps: [Dump]) -> Int {
     }
   }
 
-  prove every i in 0..dumps.size {
-    picked.has(dumps[first_reads[i]]) and are_one_board(dumps, dumps[i], dumps[first_reads[i]])
-  }
-
-  prove has_each_board_once(picked, dumps)
   boards
 }
 

@@ -99,18 +99,7 @@ fn corrections_for(state: State, layout: Layout) -> List<Correction> {
     is_newest_word(byte_map.last_word(result, at), state, layout, at)
   }
 
-  rows = saved_corrections(state, layout)
-  corrections = rows.map(((_, saved)) => saved.correction)
-  prove every at in 0..layout.length {
-    is_newest_word(byte_map.last_word(corrections, at), state, layout, at)
-  } by {
-    if corrections.find_last_where(correction => correction.span.start <= at < correction.span.end)
-        is some(last) {
-      prove saved_word(state, layout, rows[last].0, at) == byte_map.last_word(corrections, at)
-    }
-  }
-
-  corrections
+  saved_corrections(state, layout).map(((_, saved)) => saved.correction)
 }
 
 pub data LearnedMap {
@@ -147,7 +136,6 @@ pub fn learn(state: State, layout: Layout) -> LearnedMap {
   evidence = ids_for(state, layout)
   labels = evidence.map(id => state.labels_of(id))
   board_count = boards.count(labels)
-  prove labels == labels_in(state, evidence)
   var kinds = find_variation(state, evidence, layout.length)
     .map(varies => byte_map.judge(varies, board_count))
 

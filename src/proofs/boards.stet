@@ -16,6 +16,8 @@ proof fn marks_follow_chains(dumps: [Dump], marks: [Size], at: Int) {
 
   pile = dumps.filter(read => marks.get(dumps.find(read) else -1) == marks.get(at))
   prove every i in 0..dumps.size { pile.has(dumps[i]) == (marks[i] == marks[at]) }
+
+  // So this pile separates that dump from each one that has another mark.
   prove stands_apart(pile, dumps)
 }
 
@@ -40,7 +42,6 @@ proof fn no_more_boards(picked: [Dump], dumps: [Dump], others: [Dump], shuffled:
   require has_each_board_once(picked, dumps), has_each_board_once(others, shuffled)
   claim picked.size <= others.size
 
-  prove every pile: List<Dump> { stands_apart(pile, dumps) == stands_apart(pile, shuffled) }
   prove every pick in picked {
     any other in others { are_one_board(dumps, pick, other) }
   }
