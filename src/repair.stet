@@ -135,6 +135,14 @@ pub fn save(edit state: State, id: Str, made: Draft, saved_by: Str, saved_at: Mo
     state.contents.row(id) == made.bytes and state.reports.row(id) == made.report
   }
 
+  // This is how the customer's board is recognized when it's read again.
+  claim if succeeds {
+    state.dumps.row(id) is some(repaired)
+      and state.dumps.row(made.report.damaged) is some(damaged)
+      and repaired.model == damaged.model
+      and repaired.serial == damaged.serial
+  }
+
   // Other changes may have come since the draft, and `State.rules` proves that each of them kept
   // every dump. Whatever else they did, a repair that's saved is right for the map as it is now.
   claim if succeeds and (old state).keeps_dumps_of(made.read_from) {
