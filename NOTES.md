@@ -28,6 +28,7 @@
 - A model or a serial is 1 to 100 printable ASCII characters. It's trimmed and put in capitals.
 - Dumps that share a serial, or have the same bytes, count as one board, and so do those that a
   chain of such dumps in the evidence links, in any order of upload. Their differences still count.
+  Withdrawing a dump that linked two boards, such as one with a mistyped serial, parts them again.
 - Only a dump that's labeled damaged can be repaired. If no donor is named, it's the newest dump in
   evidence.
 - An upload as healthy gets 409 `repaired` if it has the bytes of any repaired dump, or the model
