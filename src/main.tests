@@ -318,6 +318,19 @@ test "a repair file isn't evidence, even if it's uploaded again" with scenarios 
   })
 }
 
+test "a repair file isn't evidence, even if it was first uploaded as healthy" with scenarios {
+  with_server(() => {
+    ann = hire("ann")
+    healthy = ["C1", "C2"].map(bytes => save(ann, "healthy", bytes))
+    (mislabeled, _) = (save(ann, "healthy", "C3"), save(ann, "repaired", "C3"))
+
+    damaged = save(ann, "damaged", "K9")
+    expect ann.get(repair(ann, damaged).text_at("file")).body == "K9"
+    expect ann.get("/maps/wm-100/2").json_at("evidence") == json.encode(healthy)
+    expect_conflict(repair(ann, damaged, mislabeled), "donor_not_healthy")
+  })
+}
+
 test "a repaired board isn't evidence, even after it has run" with scenarios {
   with_server(() => {
     ann = hire("ann")
