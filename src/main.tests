@@ -485,7 +485,20 @@ fn PlainShop.upload(
   })
 
   if condition is :healthy and is_repaired { return expect_conflict(reply, "repaired") }
+  was_known = @dumps.any(it => it.condition is :repaired and it.read.bits == read.bits)
+  if condition is :repaired and not was_known {
+    for edit saved in @dumps {
+      if saved.condition is :healthy and saved.read.bits == read.bits { saved.is_withdrawn = true }
+    }
+  }
+
   @dumps.push(PlainDump { id: reply.text_at("id"), appliance, read, condition })
+}
+
+fn PlainShop.upload_again(edit self, client: TestClient, pick: u8, condition: Condition) {
+  if @dumps.is_empty() { return }
+  again = @dumps[Int(pick) % @dumps.size]
+  @upload(client, again.appliance, again.read, condition)
 }
 
 fn PlainShop.correct(edit self, client: TestClient, appliance: Appliance, mark: Mark) {
@@ -527,6 +540,7 @@ fn PlainShop.repair(edit self, client: TestClient, appliance: Appliance, custome
 type Action =
   | upload(Appliance, Read, Condition)
   | upload_as_healthy(u8)
+  | upload_as_repaired(u8)
   | withdraw_or_reinstate(u8)
   | correct(Appliance, Mark)
   | remove_correction(u8)
@@ -536,10 +550,8 @@ type Action =
 fn PlainShop.act(edit self, client: TestClient, action: Action) {
   match action {
     :upload(appliance, read, condition) => @upload(client, appliance, read, condition)
-    :upload_as_healthy(pick) => if not @dumps.is_empty() {
-      again = @dumps[Int(pick) % @dumps.size]
-      @upload(client, again.appliance, again.read, :healthy)
-    }
+    :upload_as_healthy(pick) => @upload_again(client, pick, :healthy)
+    :upload_as_repaired(pick) => @upload_again(client, pick, :repaired)
     :withdraw_or_reinstate(pick) => if not @dumps.is_empty() {
       edit picked = @dumps[Int(pick) % @dumps.size]
       path = "/dumps/{picked.id}/withdrawal"

@@ -98,6 +98,14 @@ pub fn State.bytes_of(self, id: Str) -> List<u8> {
   @contents.get(id) else panic("every dump has its bytes")
 }
 
+pub fn State.has_repaired(self, sha256: Str) -> Bool {
+  claim result == any id: Text {
+    @dumps.row(id) is some(saved) and saved.condition is :repaired and saved.sha256 == sha256
+  }
+
+  @dumps.count_by(it => it.repaired_checksum, sha256) > 0
+}
+
 // Returns whether a dump is a copy of a repaired one, or was read from a board that has been
 // repaired. Its fixed bytes would be a donor's, so as evidence it would only confirm that donor.
 pub fn State.comes_from_repair(self, labels: Dump) -> Bool {
@@ -111,7 +119,7 @@ pub fn State.comes_from_repair(self, labels: Dump) -> Bool {
           and saved.serial == labels.serial))
   }
 
-  if @dumps.count_by(it => it.repaired_checksum, labels.sha256) > 0 { return true }
+  if @has_repaired(labels.sha256) { return true }
   serial = labels.serial else return false
   @dumps.count_by(it => it.repaired_board, (labels.model, serial)) > 0
 }
@@ -201,6 +209,7 @@ pub State is saved_state.Stored {
       proved require after.keeps_dumps_of(before)
       proved require if before.is_valid() { after.is_valid() }
       proved require if before.is_valid() { passes_off_no_repair(before, after) }
+      proved require leaves_no_repair_in_evidence(before, after)
     }
   }
 }
@@ -215,6 +224,25 @@ spec fn passes_off_no_repair(before: State, after: State) -> Bool {
         if before.dumps.row(earlier) is some(repaired) and repaired.condition is :repaired {
           after.contents.row(id) != before.contents.row(earlier)
             and (new.serial is none or new.serial != repaired.serial or new.model != repaired.model)
+        }
+      }
+    }
+  }
+}
+
+// The same harm in the other order: when an upload shows that some bytes are a repair file's, no
+// dump that has them is still evidence. A repair that's made here shows no such thing about an
+// older dump, which it can only have restored.
+spec fn leaves_no_repair_in_evidence(before: State, after: State) -> Bool {
+  every id: Text {
+    if before.dumps.row(id) is none
+        and after.dumps.row(id) is some(repaired)
+        and repaired.condition is :repaired
+        and after.reports.row(id) is none
+        and not before.has_repaired(repaired.sha256) {
+      every other: Text {
+        if after.dumps.row(other) is some(twin) and twin.sha256 == repaired.sha256 {
+          twin.condition is not :healthy or after.withdrawals.row(other) is not none
         }
       }
     }
