@@ -32,9 +32,13 @@
 - Only a dump that's labeled damaged can be repaired. If no donor is named, it's the newest dump in
   evidence.
 - An upload as healthy gets 409 `repaired` if it has the bytes of any repaired dump, or the model
-  and serial of one. A healthy dump that was saved earlier stays evidence.
-- A wrong label is mended by uploading the dump again, and withdrawing the first if it was labeled
-  healthy. A withdrawal covers that one upload, and not other copies of its bytes. Bytes that
+  and serial of one. A healthy dump that was saved before its board's repair stays evidence, even if
+  the repair gives the same bytes.
+- An upload as repaired withdraws every healthy dump that has its bytes, in the uploader's name,
+  unless a repaired dump had them already. A senior can reinstate one that's a true original, as
+  when it was copied onto a board by hand.
+- A wrong label is mended by uploading the dump again, and withdrawing the first if it's still
+  evidence. A withdrawal covers that one upload, and not other copies of its bytes. Bytes that
   were once labeled repaired can't become healthy.
 - A correction holds whatever dumps come later. Where two overlap, the later wins. A map needs some
   evidence before it can be corrected, and can have 1,000 corrections. A reason can have 2,000

@@ -90,6 +90,16 @@ fn upload(caller: SignedIn<Text>, request: Request, labels: Labels, body: http.B
       )
     }
 
+    // If these bytes were already known as repaired, a copy that's still in evidence is an original
+    // that a repair restored, or one that a senior has reinstated.
+    if new.condition is :repaired and not state.has_repaired(sha256) {
+      state.withdraw_copies(sha256, Withdrawal {
+        reason: "the same bytes were uploaded as repaired",
+        saved_by: new.saved_by,
+        saved_at: tx.now,
+      })
+    }
+
     state.add_dump(id, new, body.bytes)
     Created(view(state, id, new)).respond()
   })

@@ -349,6 +349,7 @@ test "an original stays evidence when a repair turns out the same as it" with sc
     healthy = save_three_boards(ann)
     expect file(ann, repair(ann, save(ann, "damaged", "??11CDx.")).text_at("id"))
       == file(ann, healthy[0])
+    _ = save(ann, "repaired", file(ann, healthy[0]))  // It's read back from the board.
     expect ann.get("/maps/wm-100/8").json_at("evidence") == json.encode(healthy)
   })
 }
@@ -444,6 +445,21 @@ test "a withdrawn dump is kept, but is neither evidence nor a donor" with scenar
 
     expect [ann, sam, sam].map(client => client.delete(path).status()) == [403, 204, 404]
     expect map_of(ann, 8) == "fixed [] unit [0..8] unknown []"
+  })
+}
+
+test "a senior can reinstate an original that was copied onto a board by hand" with scenarios {
+  with_server(() => {
+    (ann, sam) = (hire("ann"), hire("sam", "senior"))
+    (original, twice) = (save(ann, "healthy", "C1"), save(ann, "healthy", "C1"))
+    expect sam.put("/dumps/{twice}/withdrawal", `{"reason":"saved twice"}`).status() == 204
+    _ = save(ann, "repaired", "C1")
+    expect ann.get("/dumps/{original}").text_at("withdrawal.saved_by") == "ann"
+    expect ann.get("/dumps/{twice}").text_at("withdrawal.reason") == "saved twice"
+
+    expect sam.delete("/dumps/{original}/withdrawal").status() == 204
+    _ = save(ann, "repaired", "C1")
+    expect ann.get("/maps/wm-100/2").json_at("evidence") == json.encode([original])
   })
 }
 

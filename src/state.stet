@@ -9,6 +9,7 @@ import ./roles { Role }
 pub data DumpIndexes {
   model: store.Index<Text>,
   healthy: store.Index<Layout>,
+  healthy_checksum: store.Index<Text>,
   repaired_checksum: store.Index<Text>,
   repaired_board: store.Index<(Text, Text)>,  // by model and serial
 }
@@ -17,7 +18,10 @@ pub DumpIndexes is store.Indexes<Text, Dump> {
   fn add_keys(edit self, _id: Text, saved: Dump) {
     @model.add(saved.model)
     match saved.condition {
-      :healthy => @healthy.add(saved.layout())
+      :healthy => {
+        @healthy.add(saved.layout())
+        @healthy_checksum.add(saved.sha256)
+      }
       :damaged => {}
       :repaired => {
         @repaired_checksum.add(saved.sha256)
@@ -124,6 +128,35 @@ pub fn State.comes_from_repair(self, labels: Dump) -> Bool {
   @dumps.count_by(it => it.repaired_board, (labels.model, serial)) > 0
 }
 
+// Withdraws each healthy dump that has this checksum, unless it's withdrawn already.
+pub fn State.withdraw_copies(edit self, sha256: Str, withdrawal: Withdrawal) {
+  claim identical(self, State { ..old self, withdrawals: @withdrawals })
+  claim every id: Text {
+    earlier = (old @withdrawals).row(id)
+    is_copy =
+      @dumps.row(id) is some(saved) and saved.condition is :healthy and saved.sha256 == sha256
+    if is_copy and earlier is none {
+      @withdrawals.row(id) == withdrawal
+    } else {
+      identical(@withdrawals.row(id), earlier)
+    }
+  }
+
+  copies = @dumps.all_with_key(it => it.healthy_checksum, sha256).keys()
+  for done, id in copies {
+    invariant every other: Text {
+      earlier = (old @withdrawals).row(other)
+      if copies[..done].has(other) and earlier is none {
+        @withdrawals.row(other) == withdrawal
+      } else {
+        identical(@withdrawals.row(other), earlier)
+      }
+    }
+
+    if not @withdrawals.has(id) { @withdrawals.insert(id, withdrawal) }
+  }
+}
+
 pub State is saved_state.Stored {
   keeps_members = true
 
@@ -191,8 +224,16 @@ pub State is saved_state.Stored {
     kept_seniors_correct = tx.keeps_rule("only a senior corrects a map", seniors_correct)
     proved require kept_seniors_correct
 
-    seniors_withdraw = withdrawals.all_changes(before.withdrawals, (_, _, _) => is_senior)
-    kept_seniors_withdraw = tx.keeps_rule("only a senior withdraws evidence", seniors_withdraw)
+    seniors_withdraw = withdrawals.all_changes(before.withdrawals, (id, earlier, _) => {
+      if is_senior { return true }
+      labels = dumps.get(id) else return false
+      earlier is none
+        and after.has_repaired(labels.sha256)
+        and not before.has_repaired(labels.sha256)
+    })
+
+    kept_seniors_withdraw =
+      tx.keeps_rule("only a senior or a new repaired copy withdraws evidence", seniors_withdraw)
     proved require kept_seniors_withdraw
 
     corrections_fit = corrections.all_changes(before.corrections, ((layout, _), _, new) => {

@@ -145,10 +145,21 @@ fn withdraw(edit state: State, id: Str) {
   state.withdrawals.put(id, Withdrawal { reason: "", saved_by: "ann", saved_at: Moment.epoch() })
 }
 
-test "only a senior withdraws evidence" {
+test "only a senior or a new repaired copy withdraws evidence" {
+  rule = "only a senior or a new repaired copy withdraws evidence"
   expect broken_rule(:senior, state => withdraw(edit state, "healthy")) is none
-  expect broken_rule(:technician, state => withdraw(edit state, "healthy"))
-    == "only a senior withdraws evidence"
+  for id in ["healthy", "repaired"] {
+    expect broken_rule(:technician, state => withdraw(edit state, id)) == rule
+  }
+
+  is_copy = each(true, false)
+  broken = broken_rule(:technician, state => {
+    copied = sample(if is_copy { :healthy } else { :damaged })
+    state.add_dump("new", Dump { ..copied, condition: :repaired }, [1, 2])
+    withdraw(edit state, "healthy")
+  })
+
+  if is_copy { expect broken is none } else { expect broken == rule }
 }
 
 test "a withdrawn dump can't be a donor" {
