@@ -105,6 +105,14 @@ test "a dump needs a model, a condition and some bytes" with scenarios {
   })
 }
 
+test "a form isn't saved as if it were the dump inside it" with scenarios {
+  with_server(() => {
+    ann = hire("ann").with_header("content-type", "multipart/form-data; boundary=x")
+    form = "--x\r\nContent-Disposition: form-data; name=file\r\n\r\nabc\r\n--x--\r\n"
+    expect upload(ann, "model=m&condition=healthy", form).status() == 415
+  })
+}
+
 // Uploads a dump of the model that most tests use, and returns its id.
 fn save(client: TestClient, condition: Str, bytes: [u8]) -> Text {
   saved = upload(client, "model=wm-100&condition={condition}", bytes)
