@@ -142,6 +142,33 @@ test "a dump comes back byte for byte after a power loss" with scenarios {
   })
 }
 
+table Sending  | header: Str        | value: Str                          | is_raw: Bool {
+  unlabeled    | "content-type"     | ""                                  | true
+  binary       | "content-type"     | "application/octet-stream"          | true
+  curl_binary  | "content-type"     | "application/x-www-form-urlencoded" | true
+  browser_bin  | "content-type"     | "application/macbinary"             | true
+  uncompressed | "content-encoding" | "Identity"                          | true
+  form         | "content-type"     | "Multipart/Form-Data; boundary=x"   | false
+  attachment   | "content-type"     | "multipart/mixed; boundary=x"       | false
+  gzip         | "content-encoding" | "gzip"                              | false
+  several      | "content-encoding" | "identity, br"                      | false
+  piece        | "content-range"    | "bytes 0-3/8"                       | false
+}
+
+test "an upload saves the board's own bytes or nothing, however it's sent" with scenarios {
+  with_server(() => {
+    (owner, way, condition) = (log_in("owner"), each(Sending.all), each(Condition.all))
+    reply =
+      upload(owner.with_header(way.header, way.value), "model=m&condition={condition.name}", "a=%1")
+    if way.is_raw {
+      expect file(owner, reply.text_at("id")) == "a=%1".bytes
+    } else {
+      expect reply.status() == 415 and reply.text_at("error") == "not_raw"
+      expect ids_in(owner.get("/dumps")) == []
+    }
+  })
+}
+
 test "dumps are listed newest first, by model and condition" with scenarios {
   with_server(() => {
     ann = hire("ann")
