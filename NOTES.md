@@ -26,6 +26,8 @@
 - A senior or the owner gives roles up to their own, and changes or removes only those who rank
   lower. What a removed person saved stays, under their name.
 - A model or a serial is 1 to 100 printable ASCII characters. It's trimmed and put in capitals.
+- An upload's body is the dump itself. A multipart form, a compressed body or one with a
+  Content-Range gets 415 `not_raw`.
 - Dumps that share a serial, or have the same bytes, count as one board, and so do those that a
   chain of such dumps in the evidence links, in any order of upload. Their differences still count.
   Withdrawing a dump that linked two boards, such as one with a mistyped serial, parts them again.

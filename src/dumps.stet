@@ -52,6 +52,14 @@ fn label_in(field: Str, typed: Str) -> Label {
 
 fn optional_label_in(field: Str, typed: Text?) -> Label? { label_in(field, try typed) }
 
+// Returns whether the body is a file as it is, and not a form around it, a compressed copy or a
+// piece of it.
+fn has_raw_body(request: Request) -> Bool {
+  not (request.media_type() else "").starts_with("multipart/")
+    and (request.header("content-encoding") else "identity").equals_no_case_ascii("identity")
+    and request.header("content-range") is none
+}
+
 data Labels is http.Query { model: Text, condition: Condition, serial: Text? }
 
 fn upload(caller: SignedIn<Text>, request: Request, labels: Labels, body: http.Body) -> Response {
@@ -64,6 +72,14 @@ fn upload(caller: SignedIn<Text>, request: Request, labels: Labels, body: http.B
       } else {
         saved.serial is none
       }
+  }
+
+  if not has_raw_body(request) {
+    fail error.new(
+      415,
+      "send the whole dump as the body, with no form or compression",
+      code: "not_raw",
+    )
   }
 
   model = label_in("model", labels.model)
