@@ -498,6 +498,17 @@ test "a senior can reinstate an original that was copied onto a board by hand" w
   })
 }
 
+test "a retried repair gets its report, though its donor has been withdrawn" with scenarios {
+  with_server(() => {
+    owner = log_in("owner")
+    (donor, damaged) = (save(owner, "healthy", "C1"), save(owner, "damaged", "K9"))
+    retrying = owner.with_header("idempotency-key", "1")
+    made = repair(retrying, damaged, donor)
+    expect owner.put("/dumps/{donor}/withdrawal", `{}`).status() == 204
+    expect repair(retrying, damaged, donor).body == made.body
+  })
+}
+
 type Appliance = washer | dryer
 
 data PlainDump {
