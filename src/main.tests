@@ -509,6 +509,39 @@ test "a retried repair gets its report, though its donor has been withdrawn" wit
   })
 }
 
+test "each write's retry gets its first reply and saves nothing, whatever came between"
+    with scenarios {
+  with_server(() => {
+    owner = log_in("owner")
+    (donor, damaged) = (save(owner, "healthy", "C1"), save(owner, "damaged", "K9"))
+    (withdrawn, correction) =
+      (save(owner, "healthy", "C2"), correct(owner, 0, 1, "unit", "wm-100/2").text_at("id"))
+    expect owner.put("/dumps/{withdrawn}/withdrawal", `{}`).status() == 204
+    writes: List<(Text, Text, Text)> = [
+      ("POST", "/dumps?model=wm-100&condition=healthy", "K9"),
+      ("POST", "/dumps?model=wm-100&condition=repaired", "C1"),
+      ("POST", "/repairs", json.object().put("damaged", damaged).finish()),
+      ("POST", "/maps/wm-100/2/corrections", `{"start":0,"end":2,"kind":"fixed"}`),
+      ("DELETE", "/maps/wm-100/2/corrections/{correction}", ""),
+      ("PUT", "/dumps/{donor}/withdrawal", `{}`),
+      ("DELETE", "/dumps/{withdrawn}/withdrawal", ""),
+    ]
+
+    (method, path, body) = writes[each(0..writes.size)]
+    retrying = owner.with_header("idempotency-key", "1")
+    first = retrying.call(method, path, body)
+    expect first.status() is 201 | 204
+
+    (other_method, other_path, other_body) = writes[each(0..writes.size)]
+    _ = owner.call(other_method, other_path, other_body)
+    (listed, map) = (owner.get("/dumps").body, owner.get("/maps/wm-100/2").body)
+
+    again = retrying.call(method, path, body)
+    expect again.status() == first.status() and again.body == first.body
+    expect owner.get("/dumps").body == listed and owner.get("/maps/wm-100/2").body == map
+  })
+}
+
 type Appliance = washer | dryer
 
 data PlainDump {
