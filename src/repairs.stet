@@ -49,7 +49,11 @@ fn create(caller: SignedIn<Text>, request: Request, new: NewRepair) -> Response 
 
   // Learning a map reads all of its evidence, so it's done before the change, which others wait
   // for.
-  draft = database.read(request, state => repair.draft(state, new.damaged, new.donor))
+  draft = database.read(request, state => repair.draft(state, new.damaged, new.donor)) catch e {
+    // This may be a retry of a repair that was saved, which only a write recognizes.
+    return database.write(request, caller, (_, _) => fail e)
+  }
+
   prove draft.report.damaged == new.damaged
   prove new.donor is none or new.donor == draft.report.donor
 
