@@ -429,6 +429,15 @@ test "a correction needs a senior, and a stretch of a map that has evidence" wit
   })
 }
 
+test "a model is refused if no path could name its map" with scenarios {
+  with_server(() => {
+    owner = log_in("owner")
+    expect owner.get("/maps/wm-100%2F../3").text_at("error") == "odd_path"
+    refusal = upload(owner, "model=wm-100/..&condition=healthy", "abc")
+    expect refusal.status() == 400 and refusal.text_at("field") == "model"
+  })
+}
+
 test "a map has at most 1,000 corrections" with scenarios {
   with_server(() => {
     sam = hire("sam", "senior")
