@@ -438,6 +438,23 @@ test "a model is refused if no path could name its map" with scenarios {
   })
 }
 
+// Most of these mean something in a path.
+const name_parts: List<Text> = [".", "..", "/", "\\", ";", "%", "%2E", "%2F", "?", "#", " ", "a"]
+
+test "a model can be saved just if its map can be reached" with scenarios {
+  set_time_limit(120s)
+  with_server(() => {
+    owner = log_in("owner")
+    pairs = name_parts.flat_map(first => name_parts.map(second => first + second))
+    for name in pairs.flat_map(pair => name_parts.map(third => pair + third)) {
+      saved = upload(owner, "model={name.percent_encode()}&condition=healthy", "abc")
+      map = owner.get("/maps/{name.trim().percent_encode()}/3")
+      expect saved.status() == if map.status() == 200 { 201 } else { 400 }
+      if saved.status() == 201 { expect map.json_at("evidence").contains(saved.text_at("id")) }
+    }
+  })
+}
+
 test "a map has at most 1,000 corrections" with scenarios {
   with_server(() => {
     sam = hire("sam", "senior")
