@@ -26,6 +26,7 @@
 - A senior or the owner gives roles up to their own, and changes or removes only those who rank
   lower. What a removed person saved stays, under their name.
 - A model or a serial is 1 to 100 printable ASCII characters. It's trimmed and put in capitals.
+  A new dump's model can't have a part that a path would read as `.` or `..`, as `WM-100/..` has.
 - An upload's body is the dump itself. A multipart form, a compressed body or one with a
   Content-Range gets 415 `not_raw`.
 - Dumps that share a serial, or have the same bytes, count as one board, and so do those that a

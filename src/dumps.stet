@@ -52,6 +52,13 @@ fn label_in(field: Str, typed: Str) -> Label {
 
 fn optional_label_in(field: Str, typed: Text?) -> Label? { label_in(field, try typed) }
 
+const path_separators = ascii_set("/\\;")
+
+// A model is part of its map's path, where such a segment would be refused.
+fn has_dot_segment(model: Str) -> Bool {
+  model.split_in(path_separators).any(segment => segment is "." | "..")
+}
+
 // Returns whether the body is a file as it is, and not a form around it, a compressed copy or a
 // piece of it.
 fn has_raw_body(request: Request) -> Bool {
@@ -83,6 +90,10 @@ fn upload(caller: SignedIn<Text>, request: Request, labels: Labels, body: http.B
   }
 
   model = label_in("model", labels.model)
+  if has_dot_segment(model) {
+    fail error.with_field(error.bad_request("can't have . or .. as a whole part"), "model")
+  }
+
   serial = optional_label_in("serial", labels.serial)
   length = Length.of(body.bytes.size) else fail error.bad_request("the dump is empty")
   sha256 = dump.checksum(body.bytes)
