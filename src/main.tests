@@ -59,6 +59,14 @@ test "a role can be changed, and a leaver loses access but their dumps stay" wit
   })
 }
 
+test "an owner who leaves the shop can be removed by another" with scenarios {
+  with_server(() => {
+    leaver = hire("olga", "owner")
+    expect log_in("owner").delete("/technicians/{id_of("olga")}").status() == 204
+    expect leaver.get("/dumps").status() == 401
+  })
+}
+
 fn change_password(client: TestClient, current: Str, next: Str) -> Reply {
   client.put(
     "/me/password",
