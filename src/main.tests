@@ -67,6 +67,36 @@ test "an owner who leaves the shop can be removed by another" with scenarios {
   })
 }
 
+test "an owner manages anyone else, a senior technicians, and nobody themselves" with scenarios {
+  with_server(() => {
+    (role, other_role) = (each(Role.all), each(Role.all))
+    (sam, ann) = (hire("sam", role.name), hire("ann", other_role.name))
+    (own, other) = ("/technicians/{id_of("sam")}", "/technicians/{id_of("ann")}")
+    expect sam.put("{own}/role", `{"role":"technician"}`).status() == 403
+    expect sam.delete(own).status() == 403
+
+    may_manage = (role, other_role) is (:owner, _) | (:senior, :technician)
+    status = if may_manage { 204 } else { 403 }
+    expect sam.put("{other}/role", `{"role":"technician"}`).status() == status
+    expect sam.delete(other).status() == status
+    expect ann.get("/dumps").status() == if may_manage { 401 } else { 200 }
+  })
+}
+
+test "two owners who oust each other at once leave the shop with one" with scenarios {
+  with_server(() => {
+    owners = [log_in("owner"), hire("olga", "owner")]
+    paths = ["olga", "owner"].map(name => "/technicians/{id_of(name)}")
+    removes = [each(true, false), each(true, false)]
+    _ = simulate(only: [], () => tasks.map_index(2, at => {
+      if removes[at] { return owners[at].delete(paths[at]) }
+      owners[at].put("{paths[at]}/role", `{"role":"technician"}`)
+    }))
+
+    expect owners.count(client => client.get("/technicians").status() == 200) == 1
+  })
+}
+
 fn change_password(client: TestClient, current: Str, next: Str) -> Reply {
   client.put(
     "/me/password",
