@@ -23,8 +23,8 @@
 
 ## Other rules
 - A server is one shop, and all of its people see every dump, map and repair.
-- A senior or the owner gives roles up to their own, and changes or removes only those who rank
-  lower. What a removed person saved stays, under their name.
+- A senior or an owner gives roles up to their own. A senior changes or removes only technicians,
+  and an owner anyone but themselves. What a removed person saved stays, under their name.
 - A model or a serial is 1 to 100 printable ASCII characters. It's trimmed and put in capitals.
   A new dump's model can't have a part that a path would read as `.` or `..`, as `WM-100/..` has.
 - An upload's body is the dump itself. A multipart form, a compressed body or one with a

@@ -77,11 +77,18 @@ fn add(caller: Staff<Text>, request: Request, new: NewTechnician) -> Response {
   })
 }
 
+// Nobody outranks an owner, so under `as_staff` alone one who left would keep their access for
+// good. They still can't demote or remove themselves, which leaves the shop with at least one.
+fn permission_over(id: Str, caller: Staff<Text>, tx: Tx) -> members.Permission {
+  if tx.role == Role.owner.rank and id != tx.user_id { return members.allowed_by_app() }
+  members.as_staff(caller)
+}
+
 data RoleChange is Json { role: Role }
 
 fn set_role(caller: Staff<Text>, request: Request, id: Str, change: RoleChange) -> Response {
   database.write(request, caller, (_, tx) => {
-    members.set_role(edit tx, id, change.role.rank, members.as_staff(caller), database)
+    members.set_role(edit tx, id, change.role.rank, permission_over(id, caller, tx), database)
     http.empty(204)
   })
 }
@@ -89,7 +96,7 @@ fn set_role(caller: Staff<Text>, request: Request, id: Str, change: RoleChange) 
 // What they saved belongs to the shop, and stays.
 fn remove(caller: Staff<Text>, request: Request, id: Str) -> Response {
   database.write(request, caller, (_, tx) => {
-    members.remove_account(edit tx, id, members.as_staff(caller), database)
+    members.remove_account(edit tx, id, permission_over(id, caller, tx), database)
     http.empty(204)
   })
 }
