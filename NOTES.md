@@ -9,7 +9,20 @@
   repair lists every stretch that it changed, and a senior can correct the map.
 - **How is a repaired board known when it's read again?** By its label, by its bytes, or by its
   serial number. One that has run since, and is uploaded as healthy with no serial, can't be told
-  from any other board.
+  from any other board. Nor can one whose repair was made from a dump with no serial, even if
+  another upload of that dump has it. Uploading the repair file as repaired, with the serial, mends
+  that.
+- **Should uploading a healthy dump again as damaged withdraw it?** It doesn't, since a broken board
+  may have sound memory. Until a senior withdraws it, its damage looks like unit bytes, so its
+  repair changes nothing and lists nothing as unjudged.
+- **Are identical dumps with different serials different boards?** They count as one, in case a file
+  was uploaded twice. So a model with no unit bytes stays unknown until a senior corrects its map.
+- **Should a withdrawal cover every copy of its bytes?** It covers one upload, so that a mistyped
+  serial can be mended. So a bad dump that's uploaded as healthy again is evidence again.
+- **Should a withdrawn dump still show that two others are of one board?** Its labels are no longer
+  believed. So withdrawing it can raise the count to three, and turn unknown bytes into fixed ones.
+- **Must a new person change their first password?** They needn't. So a senior who has left can log
+  in as anyone they added who kept it.
 
 ## Rules that must always hold
 1. Bytes that the map gives to the unit come from the customer's own dump, at the same offsets.
@@ -28,10 +41,10 @@
 - A model or a serial is 1 to 100 printable ASCII characters. It's trimmed and put in capitals.
   A new dump's model can't have a part that a path would read as `.` or `..`, as `WM-100/..` has.
 - An upload's body is the dump itself. A multipart form, a compressed body or one with a
-  Content-Range gets 415 `not_raw`.
+  Content-Range gets 415 `not_raw`. An unknown name in its query, such as a misspelled `serial`, is
+  ignored.
 - Dumps that share a serial, or have the same bytes, count as one board, and so do those that a
   chain of such dumps in the evidence links, in any order of upload. Their differences still count.
-  Withdrawing a dump that linked two boards, such as one with a mistyped serial, parts them again.
 - Only a dump that's labeled damaged can be repaired. If no donor is named, it's the newest dump in
   evidence.
 - An upload as healthy gets 409 `repaired` if it has the bytes of any repaired dump, or the model
@@ -41,8 +54,7 @@
   unless a repaired dump had them already. A senior can reinstate one that's a true original, as
   when it was copied onto a board by hand.
 - A wrong label is mended by uploading the dump again, and withdrawing the first if it's still
-  evidence. A withdrawal covers that one upload, and not other copies of its bytes. Bytes that
-  were once labeled repaired can't become healthy.
+  evidence. Bytes that were once labeled repaired can't become healthy.
 - A correction holds whatever dumps come later. Where two overlap, the later wins. A map needs some
   evidence before it can be corrected, and can have 1,000 corrections. A reason can have 2,000
   bytes.
