@@ -15,6 +15,8 @@ proof fn marks_follow_chains(dumps: [Dump], marks: [Size], at: Int) {
   }
 
   pile = dumps.filter(read => marks.get(dumps.find(read) else -1) == marks.get(at))
+
+  // The pile has just the dumps with that one's mark.
   prove every i in 0..dumps.size { pile.has(dumps[i]) == (marks[i] == marks[at]) }
 
   // So this pile separates that dump from each one that has another mark.
