@@ -152,8 +152,10 @@ test "a form isn't saved as if it were the dump inside it" with scenarios {
 }
 
 // Uploads a dump of the model that most tests use, and returns its id.
-fn save(client: TestClient, condition: Str, bytes: [u8]) -> Text {
-  saved = upload(client, "model=wm-100&condition={condition}", bytes)
+fn save(client: TestClient, condition: Str, bytes: [u8], serial: Str? = none) -> Text {
+  var labels = "model=wm-100&condition={condition}"
+  if serial is some(given) { labels += "&serial={given}" }
+  saved = upload(client, labels, bytes)
   expect saved.status() == 201
   saved.text_at("id")
 }
@@ -603,6 +605,53 @@ test "each write's retry gets its first reply and saves nothing, whatever came b
     again = retrying.call(method, path, body)
     expect again.status() == first.status() and again.body == first.body
     expect owner.get("/dumps").body == listed and owner.get("/maps/wm-100/2").body == map
+  })
+}
+
+fn expect_still_evidence(reply: Reply, id: Str) {
+  expect_conflict(reply, "still_evidence")
+  message = reply.text_at("message")
+  expect message.contains(id) and message.contains("a senior can withdraw it")
+}
+
+test "a dump isn't repaired until its healthy copies are withdrawn" with scenarios {
+  with_server(() => {
+    (ann, sam) = (hire("ann"), hire("sam", "senior"))
+    own = "??97C?z!"
+    healthy = [("A1", "AB11CDx."), ("A2", "AB22CDx."), ("A3", "AB31CDy.")].map(
+      ((serial, bytes)) => save(ann, "healthy", bytes, serial)
+    )
+    (first, damaged) = (save(ann, "healthy", own, serial: "C1"), save(ann, "damaged", own))
+    expect ann.get("/dumps/{first}").json_at("withdrawal") == "null"
+    expect_still_evidence(repair(ann, damaged), first)
+    expect_still_evidence(repair(ann, damaged, healthy[0]), first)
+    expect_conflict(repair(ann, damaged, damaged), "donor_not_healthy")
+    expect ids_in(ann.get("/dumps?condition=repaired")) == []
+
+    second = save(ann, "healthy", own, serial: "C2")
+    for newest in [second, first] {
+      expect_still_evidence(repair(ann, damaged), newest)
+      expect sam.put("/dumps/{newest}/withdrawal", `{}`).status() == 204
+    }
+
+    expect upload(ann, "model=WM-200&condition=healthy", own).status() == 201
+    retrying = ann.with_header("idempotency-key", "1")
+    made = repair(retrying, damaged)
+    expect made.status() == 201
+    expect made.text_at("donor") == healthy[2] and made.int_at("boards") == 3
+    expect spans_at(made, "unjudged") == "" and spans_at(made, "changed") == "0..2 5..6 7..8"
+    expect ann.get(made.text_at("file")).body == "AB97CDz."
+
+    expect sam.delete("/dumps/{first}/withdrawal").status() == 204
+    expect_still_evidence(repair(ann, damaged), first)
+    again = repair(retrying, damaged)
+    expect again.status() == 201 and again.body == made.body
+
+    power_loss()
+    start([])
+    expect_still_evidence(repair(ann, damaged), first)
+    expect ann.get("/repairs/{made.text_at("id")}").body == made.body
+    expect ann.get(made.text_at("file")).body == "AB97CDz."
   })
 }
 
