@@ -5,7 +5,7 @@ import server/access_test { Customer }
 import server/request_search
 import server/scenarios { Reply, TestClient, anonymous, as_user, power_loss, start }
 import ./dump { Condition }
-import ./plain { Mark, Read }
+import ./plain { Mark, Read, Serial }
 import ./spans { Span }
 
 fn with_server(scene: fn()) {
@@ -655,6 +655,45 @@ test "a dump isn't repaired until its healthy copies are withdrawn" with scenari
   })
 }
 
+test "neither a board's other reads nor copies outside the evidence stop its repair"
+    with scenarios {
+  with_server(() => {
+    ann = hire("ann")
+    _ = [save(ann, "healthy", "C1", serial: "S1"), save(ann, "healthy", "K9.")]
+    _ = [save(ann, "damaged", "K9"), save(ann, "repaired", "K9")]
+    expect repair(ann, save(ann, "damaged", "K9", serial: "S1")).status() == 201
+  })
+}
+
+test "a repair isn't saved after a copy that came while it was worked out" with scenarios {
+  with_server(() => {
+    (ann, sam) = (hire("ann"), hire("sam", "senior"))
+    _ = save_three_boards(ann)
+    (withdrawn, damaged) = (save(ann, "healthy", "??97C?z!"), save(ann, "damaged", "??97C?z!"))
+    expect sam.put("/dumps/{withdrawn}/withdrawal", `{}`).status() == 204
+    is_upload = each(true, false)
+    replies = simulate(only: [], () => tasks.map_index(2, task => {
+      if task == 0 { return repair(ann, damaged) }
+      if is_upload {
+        _ = save(sam, "healthy", "??97C?z!")
+      } else {
+        expect sam.delete("/dumps/{withdrawn}/withdrawal").status() == 204
+      }
+
+      sam.get("/dumps?condition=repaired")
+    }))
+
+    (made, saved_by_then) = (replies[0], ids_in(replies[1]))
+    expect ids_in(ann.get("/dumps?condition=repaired")) == saved_by_then
+    if made.status() == 201 {
+      expect saved_by_then == [made.text_at("id")]
+    } else {
+      expect made.status() == 409 and made.text_at("error") is "map_changed" | "still_evidence"
+      expect saved_by_then == []
+    }
+  })
+}
+
 type Appliance = washer | dryer
 
 data PlainDump {
@@ -726,6 +765,10 @@ fn PlainShop.repair(edit self, client: TestClient, appliance: Appliance, custome
   reply = repair(client, @dumps[@dumps.size - 1].id)
   healthy = @evidence(appliance).map(it => it.read)
   donor = healthy.last() else return expect_conflict(reply, "no_donor")
+  if @evidence(appliance).last_where(it => it.read.bits == customer.bits) is some(twin) {
+    return expect_still_evidence(reply, twin.id)
+  }
+
   expect reply.int_at("boards") == plain.boards_among(healthy)
 
   marks = @marks.filter(it => it.appliance == appliance).map(it => it.mark)
@@ -744,6 +787,12 @@ fn PlainShop.repair(edit self, client: TestClient, appliance: Appliance, custome
   @dumps.push(PlainDump { id, appliance, read, condition: :repaired })
 }
 
+fn PlainShop.repair_copy(edit self, client: TestClient, pick: u8, serial: Serial?) {
+  if @dumps.is_empty() { return }
+  copied = @dumps[Int(pick) % @dumps.size]
+  @repair(client, copied.appliance, Read { ..copied.read, serial })
+}
+
 // A number picks one of the dumps or corrections so far.
 type Action =
   | upload(Appliance, Read, Condition)
@@ -753,6 +802,7 @@ type Action =
   | correct(Appliance, Mark)
   | remove_correction(u8)
   | repair(Appliance, Read)
+  | repair_copy(u8, Serial?)
   | lose_power
 
 fn PlainShop.act(edit self, client: TestClient, action: Action) {
@@ -773,6 +823,7 @@ fn PlainShop.act(edit self, client: TestClient, action: Action) {
       expect client.delete("/maps/{gone.appliance.name}/4/corrections/{gone.id}").status() == 204
     }
     :repair(appliance, customer) => @repair(client, appliance, customer)
+    :repair_copy(pick, serial) => @repair_copy(client, pick, serial)
     :lose_power => {
       power_loss()
       start([])
@@ -794,6 +845,7 @@ test "the server saves and sends what a plain model does" (
     for read in stock { shop.upload(owner, :washer, read, :healthy) }
     for action in actions { shop.act(owner, action) }
     for appliance in Appliance.all { shop.repair(owner, appliance, last) }
+    expect ids_in(owner.get("/dumps")) == shop.dumps.map(it => it.id).reversed()
     for saved in shop.dumps {
       expect file(owner, saved.id) == plain.bytes_for(saved.read.bits)
     }

@@ -251,6 +251,7 @@ pub State is saved_state.Stored {
       proved require if before.is_valid() { after.is_valid() }
       proved require if before.is_valid() { passes_off_no_repair(before, after) }
       proved require leaves_no_repair_in_evidence(before, after)
+      proved require if before.is_valid() { repairs_nothing_against_itself(before, after) }
     }
   }
 }
@@ -283,6 +284,24 @@ spec fn leaves_no_repair_in_evidence(before: State, after: State) -> Bool {
         and not before.has_repaired(repaired.sha256) {
       every other: Text {
         if after.dumps.row(other) is some(twin) and twin.sha256 == repaired.sha256 {
+          twin.condition is not :healthy or after.withdrawals.row(other) is not none
+        }
+      }
+    }
+  }
+}
+
+// The harm: a copy of the customer's dump in the evidence makes its damage look like unit bytes. So
+// when a repair is saved, every healthy dump of that model with those very bytes is withdrawn.
+spec fn repairs_nothing_against_itself(before: State, after: State) -> Bool {
+  every id: Text {
+    if before.reports.row(id) is none
+        and after.reports.row(id) is some(report)
+        and after.dumps.row(report.damaged) is some(customer) {
+      every other: Text {
+        if after.dumps.row(other) is some(twin)
+            and twin.model == customer.model
+            and after.contents.row(other) == after.contents.row(report.damaged) {
           twin.condition is not :healthy or after.withdrawals.row(other) is not none
         }
       }
