@@ -12,9 +12,6 @@
   from any other board. Nor can one whose repair was made from a dump with no serial, even if
   another upload of that dump has it. Uploading the repair file as repaired, with the serial, mends
   that.
-- **Should uploading a healthy dump again as damaged withdraw it?** It doesn't, since a broken board
-  may have sound memory. Until a senior withdraws it, its damage looks like unit bytes, so its
-  repair changes nothing and lists nothing as unjudged.
 - **Are identical dumps with different serials different boards?** They count as one, in case a file
   was uploaded twice. So a model with no unit bytes stays unknown until a senior corrects its map.
 - **Should a withdrawal cover every copy of its bytes?** It covers one upload, so that a mistyped
@@ -33,6 +30,8 @@
 5. A repaired file never counts as evidence.
 6. Only a senior technician corrects a map, and the correction wins over what was learned.
 7. Nobody outside the shop sees or changes anything.
+8. No repair is saved while a copy of the customer's dump is in its evidence, whatever was uploaded
+   or reinstated while it was being worked out.
 
 ## Other rules
 - A server is one shop, and all of its people see every dump, map and repair.
@@ -47,6 +46,8 @@
   chain of such dumps in the evidence links, in any order of upload. Their differences still count.
 - Only a dump that's labeled damaged can be repaired. If no donor is named, it's the newest dump in
   evidence.
+- `still_evidence` comes after a repair's other refusals, so a copy that arrives while the repair is
+  being worked out gives `map_changed`.
 - An upload as healthy gets 409 `repaired` if it has the bytes of any repaired dump, or the model
   and serial of one. A healthy dump that was saved before its board's repair stays evidence, even if
   the repair gives the same bytes.

@@ -39,6 +39,20 @@ pub fn ids_for(state: State, layout: Layout) -> List<Text> {
     .filter(id => not state.withdrawals.has(id))
 }
 
+pub spec fn is_copy_in_evidence(state: State, original: Dump, id: Text) -> Bool {
+  is_evidence(state, original.layout(), id) and state.dumps.row(id)?.sha256 == original.sha256
+}
+
+// Returns the id of the newest dump that has this one's checksum, in the evidence for its layout.
+pub fn newest_copy(state: State, original: Dump) -> Text? {
+  claim if result is some(id) { is_copy_in_evidence(state, original, id) }
+  claim every id: Text {
+    if is_copy_in_evidence(state, original, id) { result is some(newest) and id <= newest }
+  }
+
+  ids_for(state, original.layout()).last_where(id => state.labels_of(id).sha256 == original.sha256)
+}
+
 // Returns whether the dumps differ at each offset. It holds only two of them in memory at a time.
 fn find_variation(state: State, ids: [Text], length: Size) -> List<Bool> {
   claim result.size == length

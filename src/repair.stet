@@ -129,7 +129,8 @@ pub fn draft(state: State, damaged: Str, wanted_donor: Text?) -> Draft {
   Draft { bytes: grafted.bytes, report, sha256, map, read_from: proof_only(state) }
 }
 
-// Saves a draft's file as a repaired dump, and its report under the same id.
+// Saves a draft's file as a repaired dump, and its report under the same id. The evidence is
+// checked here, inside the change, where no upload or reinstatement can come between.
 pub fn save(edit state: State, id: Str, made: Draft, saved_by: Str, saved_at: Moment) {
   claim if succeeds {
     state.contents.row(id) == made.bytes and state.reports.row(id) == made.report
@@ -152,6 +153,14 @@ pub fn save(edit state: State, id: Str, made: Draft, saved_by: Str, saved_at: Mo
   customer = state.labels_of(made.report.damaged)
   if not made.map.is_current(state, customer.layout()) {
     fail error.conflict("the map changed meanwhile, so ask again", code: "map_changed")
+  }
+
+  if evidence.newest_copy(state, customer) is some(twin) {
+    // The store made this id, so it's safe to log and to send.
+    fail error.conflict(
+      error.any_text("healthy dump {twin} has the same bytes, and a senior can withdraw it"),
+      code: "still_evidence",
+    )
   }
 
   labels = Dump { ..customer, condition: :repaired, sha256: made.sha256, saved_by, saved_at }

@@ -103,6 +103,7 @@ test "a repair matches a plain model" (
 
 table Meanwhile        | changes_map: Bool {
   healthy_upload       | true
+  healthy_copy         | true
   withdrawal           | true
   reinstatement        | true
   correction           | true
@@ -117,12 +118,14 @@ test "a draft is saved as it is, unless its map has changed meanwhile" {
   read = Read { bits: [true; 4], serial: none }
   kept = Upload { read, condition: :healthy, is_other_model: false, is_withdrawn: false }
   mark = Mark { first: 0, last: 1, kind: :fixed }
-  var state = shop_with([kept, kept, Upload { ..kept, is_withdrawn: true }], [mark], [7, 7, 7, 7])
+  own: [u8; 4] = [7; 4]
+  var state = shop_with([kept, kept, Upload { ..kept, is_withdrawn: true }], [mark], own)
   made = draft(state, "customer", none)
 
   (change, new) = (each(Meanwhile.all), bytes_for([false; 4]))
   match change {
     :healthy_upload => state.add_dump("new", labels_for("M", :healthy, none, new), new)
+    :healthy_copy => state.add_dump("new", labels_for("M", :healthy, none, own), own)
     :withdrawal => withdraw(edit state, "000000")
     :reinstatement => state.withdrawals.remove("000002")
     :correction =>
@@ -137,6 +140,7 @@ test "a draft is saved as it is, unless its map has changed meanwhile" {
   if change.changes_map {
     expect save(edit state, "repair", made, "ann", Moment.epoch()) fails error.Error {
       status: 409,
+      code: "map_changed",
       ..,
     }
   } else {

@@ -79,6 +79,10 @@ try:
     assert len(timed(f"/maps/big/{LENGTH}")["corrections"]) == 1000
     assert timed("/repairs", {"damaged": damaged}, 201)["unjudged"] == [{"start": 0, "end": LENGTH}]
 
+    twin = upload("healthy", board(50_000, fixed=b"?"))
+    refusal = timed("/repairs", {"damaged": damaged}, 409)
+    assert refusal["error"] == "still_evidence" and twin in refusal["message"]
+
     server.terminate()
     assert server.wait(30) == 0
 finally:
