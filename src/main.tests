@@ -694,6 +694,40 @@ test "a repair isn't saved after a copy that came while it was worked out" with 
   })
 }
 
+fn expect_unknown_name(reply: Reply, name: Str) {
+  expect reply.status() == 400 and reply.text_at("error") == "unknown_name"
+  expect reply.text_at("field") == name
+}
+
+test "a misspelled label is refused, so one board's reads don't pass for three" with scenarios {
+  with_server(() => {
+    ann = hire("ann")
+    healthy = "model=DW-5&condition=healthy"
+    expect_unknown_name(upload(ann, "{healthy}&seriel=D1", "AB1C"), "seriel")
+    expect_unknown_name(upload(ann, "{healthy}&Serial=D1", "AB1C"), "Serial")
+    expect_unknown_name(upload(ann, "{healthy}&seriel=", "AB1C"), "seriel")
+    expect_unknown_name(upload(ann, "model=B&D-7&condition=healthy&note=x", "AB1C"), "D-7")
+    for model in ["DW-5", "B"] { expect ids_in(ann.get("/dumps?model={model}")) == [] }
+
+    reads = [("serial=D1", "AB1C"), ("%73erial=D1", "AB2C"), ("serial=D1&", "AB3C")].map(
+      ((serial, bytes)) => upload(ann, "{healthy}&{serial}", bytes)
+    )
+    for read in reads {
+      expect read.status() == 201 and read.text_at("serial") == "D1"
+    }
+
+    damaged = upload(ann, "model=DW-5&condition=damaged&serial=", "?B9K")
+    expect damaged.status() == 201 and damaged.json_at("serial") == "null"
+    made = repair(ann, damaged.text_at("id"))
+    expect made.int_at("boards") == 1 and spans_at(made, "unjudged") == "0..2 3..4"
+    expect ann.get(made.text_at("file")).body == "?B9K"
+
+    expect_unknown_name(ann.get("/dumps?modle=DW-5"), "modle")
+    page = ann.get("/dumps?{healthy}&limit=2&from=")
+    expect page.status() == 200 and ids_in(page) == [2, 1].map(at => reads[at].text_at("id"))
+  })
+}
+
 type Appliance = washer | dryer
 
 data PlainDump {
