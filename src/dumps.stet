@@ -1,6 +1,7 @@
 // The routes that save dumps, show them, and withdraw them from the evidence.
 import error
 import json { Json }
+import url
 import server/http { Created, Reply, Request, Response, SignedIn, Staff }
 import server/verbs { Verbs }
 import ./accounts
@@ -67,6 +68,10 @@ fn has_raw_body(request: Request) -> Bool {
     and request.header("content-range") is none
 }
 
+fn query_of(request: Request) -> List<url.Param> {
+  url.parse_query(request.target().cut('?').1 else "")
+}
+
 data Labels is http.Query { model: Text, condition: Condition, serial: Text? }
 
 fn upload(caller: SignedIn<Text>, request: Request, labels: Labels, body: http.Body) -> Response {
@@ -79,6 +84,11 @@ fn upload(caller: SignedIn<Text>, request: Request, labels: Labels, body: http.B
       } else {
         saved.serial is none
       }
+  }
+
+  // Nothing else was sent, so no label is dropped.
+  claim before State.add_dump(_, _, _, _) {
+    every sent in query_of(request) { sent.name is "model" | "condition" | "serial" }
   }
 
   if not has_raw_body(request) {

@@ -728,6 +728,64 @@ test "a misspelled label is refused, so one board's reads don't pass for three" 
   })
 }
 
+// Parts of a query, each with the name that it has once it's decoded.
+table QueryPart  | sent: Str          | key: Str? {
+  stray          | ""                 | none
+  serial         | "serial=D%261"     | "serial"
+  escaped_serial | "%73eria%6C=D%261" | "serial"
+  limit          | "limit=5"          | "limit"
+  from           | "from"             | "from"
+  misspelled     | "seriel=D1"        | "seriel"
+  capital        | "Model=M"          | "Model"
+  empty_value    | "note="            | "note"
+  no_value       | "D-7"              | "D-7"
+  no_name        | "=D1"              | ""
+  spaced         | "+serial=D1"       | " serial"
+  escaped_twice  | "%2573erial=D1"    | "%73erial"
+  escaped_equals | "serial%3DD1"      | "serial=D1"
+  second_query   | "?serial=D1"       | "?serial"
+  bracketed      | "serial%5B%5D=D1"  | "serial[]"
+  accented       | "s%C3%A9rie=D1"    | "série"
+  two_lines      | "serial%0A=D1"     | "serial\n"
+  bad_escape     | "serial%=D1"       | "serial%"
+  not_utf8       | "%FF=D1"           | "\u{FFFD}"
+}
+
+// Sends one query to both routes, with these parts on either side of a model and a condition.
+fn expect_nothing_dropped(client: TestClient, first: QueryPart, last: QueryPart) {
+  query = "{first.sent}&model=m&condition=healthy&{last.sent}"
+  names = [first, last].filter_map(part => part.key)
+  has_repeat = names.any(name => names.count(other => other == name) > 1)
+
+  var ids = ids_in(client.get("/dumps"))
+  saved = upload(client, query, "abc")
+  if names.first_where(name => name != "serial") is some(unknown) {
+    expect_unknown_name(saved, unknown)
+  } else if has_repeat {
+    expect saved.status() == 400
+  } else {
+    expect saved.json_at("serial") == if names.is_empty() { "null" } else { `"D&1"` }
+    ids.insert(0, saved.text_at("id"))
+  }
+
+  expect ids_in(client.get("/dumps")) == ids
+  listed = client.get("/dumps?{query}")
+  if names.first_where(name => name is not ("limit" | "from")) is some(unknown) {
+    expect_unknown_name(listed, unknown)
+  } else {
+    expect listed.status() == if has_repeat { 400 } else { 200 }
+  }
+}
+
+test "each name in a query is taken, or the first that isn't is refused" with scenarios {
+  with_server(() => {
+    owner = log_in("owner")
+    for one in QueryPart.all {
+      for other in QueryPart.all { expect_nothing_dropped(owner, one, other) }
+    }
+  })
+}
+
 type Appliance = washer | dryer
 
 data PlainDump {
