@@ -32,6 +32,7 @@
 7. Nobody outside the shop sees or changes anything.
 8. No repair is saved while a copy of the customer's dump is in its evidence, whatever was uploaded
    or reinstated while it was being worked out.
+9. An upload is saved with every label that it was sent, or is refused.
 
 ## Other rules
 - A server is one shop, and all of its people see every dump, map and repair.
@@ -40,8 +41,9 @@
 - A model or a serial is 1 to 100 printable ASCII characters. It's trimmed and put in capitals.
   A new dump's model can't have a part that a path would read as `.` or `..`, as `WM-100/..` has.
 - An upload's body is the dump itself. A multipart form, a compressed body or one with a
-  Content-Range gets 415 `not_raw`. An unknown name in its query, such as a misspelled `serial`, is
-  ignored.
+  Content-Range gets 415 `not_raw`.
+- A value with no name in the query of /dumps, as in `&=D1`, gets 400 `unknown_name` with no
+  `field`. A name that's sent twice gets 400. Other routes ignore their queries.
 - Dumps that share a serial, or have the same bytes, count as one board, and so do those that a
   chain of such dumps in the evidence links, in any order of upload. Their differences still count.
 - Only a dump that's labeled damaged can be repaired. If no donor is named, it's the newest dump in

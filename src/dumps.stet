@@ -72,6 +72,16 @@ fn query_of(request: Request) -> List<url.Param> {
   url.parse_query(request.target().cut('?').1 else "")
 }
 
+// The library skips a name that isn't one of a query's fields, which would hide a typing mistake.
+fn refuse_unknown_names(request: Request, known: [Text]) {
+  claim fails == any sent in query_of(request) { not known.has(sent.name) }
+
+  if query_of(request).first_where(sent => not known.has(sent.name)) is some(unknown) {
+    refusal = error.bad_request("this route takes no such name in its query", code: "unknown_name")
+    fail error.with_field(refusal, unknown.name)
+  }
+}
+
 data Labels is http.Query { model: Text, condition: Condition, serial: Text? }
 
 fn upload(caller: SignedIn<Text>, request: Request, labels: Labels, body: http.Body) -> Response {
@@ -91,6 +101,7 @@ fn upload(caller: SignedIn<Text>, request: Request, labels: Labels, body: http.B
     every sent in query_of(request) { sent.name is "model" | "condition" | "serial" }
   }
 
+  refuse_unknown_names(request, known: ["model", "condition", "serial"])
   if not has_raw_body(request) {
     fail error.new(
       415,
@@ -155,6 +166,7 @@ data DumpPage { dumps: List<DumpView>, next: Text? }
 DumpPage is Json { writes_null = true }
 
 fn list(_: SignedIn<Text>, request: Request, wanted: Wanted) -> DumpPage {
+  refuse_unknown_names(request, known: ["model", "condition", "from", "limit"])
   model = optional_label_in("model", wanted.model)
   database.read(request, state => {
     page = if model is some(name) {

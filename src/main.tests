@@ -696,7 +696,11 @@ test "a repair isn't saved after a copy that came while it was worked out" with 
 
 fn expect_unknown_name(reply: Reply, name: Str) {
   expect reply.status() == 400 and reply.text_at("error") == "unknown_name"
-  expect reply.text_at("field") == name
+  if name == "" {
+    expect not reply.body.contains(`"field"`)
+  } else {
+    expect reply.text_at("field") == name
+  }
 }
 
 test "a misspelled label is refused, so one board's reads don't pass for three" with scenarios {
