@@ -59,6 +59,9 @@ try:
     upload("healthy", board(60_000))
     damaged = upload("damaged", board(50_000, fixed=b"?"))
     call("/dumps?model=big&condition=healthy", bytes(LENGTH + 1), 413)
+    crowded = "/dumps?model=big&condition=healthy" + "&x" * 15_000
+    for body in [board(0), None]:
+        assert json.loads(call(crowded, body, 400))["field"] == "x"
 
     learned = timed(f"/maps/big/{LENGTH}")
     assert learned["boards"] == BOARDS
@@ -79,8 +82,8 @@ try:
     assert len(timed(f"/maps/big/{LENGTH}")["corrections"]) == 1000
     assert timed("/repairs", {"damaged": damaged}, 201)["unjudged"] == [{"start": 0, "end": LENGTH}]
 
-    twin = upload("healthy", board(50_000, fixed=b"?"))
-    refusal = timed("/repairs", {"damaged": damaged}, 409)
+    twin = upload("healthy", board(55_000))
+    refusal = timed("/repairs", {"damaged": upload("damaged", board(55_000))}, 409)
     assert refusal["error"] == "still_evidence" and twin in refusal["message"]
 
     server.terminate()
