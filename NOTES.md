@@ -1,25 +1,7 @@
 # Notes
 
 ## Open questions
-- **Whose bytes go in a stretch that can't be judged?** The spec only says to list it. The repair
-  keeps the customer's, since a donor's calibration would do harm that nobody sees. So damage in
-  such a stretch stays until there's more evidence or a correction.
-- **How much evidence is enough?** Bytes are taken never to vary once three different boards agree
-  on them. Three boards can still agree by chance, as on the high byte of a calibration value. So a
-  repair lists every stretch that it changed, and a senior can correct the map.
-- **How is a repaired board known when it's read again?** By its label, by its bytes, or by its
-  serial number. One that has run since, and is uploaded as healthy with no serial, can't be told
-  from any other board. Nor can one whose repair was made from a dump with no serial, even if
-  another upload of that dump has it. Uploading the repair file as repaired, with the serial, mends
-  that.
-- **Are identical dumps with different serials different boards?** They count as one, in case a file
-  was uploaded twice. So a model with no unit bytes stays unknown until a senior corrects its map.
-- **Should a withdrawal cover every copy of its bytes?** It covers one upload, so that a mistyped
-  serial can be mended. So a bad dump that's uploaded as healthy again is evidence again.
-- **Should a withdrawn dump still show that two others are of one board?** Its labels are no longer
-  believed. So withdrawing it can raise the count to three, and turn unknown bytes into fixed ones.
-- **Must a new person change their first password?** They needn't. So a senior who has left can log
-  in as anyone they added who kept it.
+None.
 
 ## Rules that must always hold
 1. Bytes that the map gives to the unit come from the customer's own dump, at the same offsets.
@@ -37,7 +19,9 @@
 ## Other rules
 - A server is one shop, and all of its people see every dump, map and repair.
 - A senior or an owner gives roles up to their own. A senior changes or removes only technicians,
-  and an owner anyone but themselves. What a removed person saved stays, under their name.
+  and an owner anyone but themselves, even the first owner. What a removed person saved stays, under
+  their name.
+- Nobody is forced to change a first password.
 - A model or a serial is 1 to 100 printable ASCII characters. It's trimmed and put in capitals.
   A new dump's model can't have a part that a path would read as `.` or `..`, as `WM-100/..` has.
 - An upload's body is the dump itself. A multipart form, a compressed body or one with a
@@ -46,6 +30,10 @@
   `field`. A name that's sent twice gets 400. Other routes ignore their queries.
 - Dumps that share a serial, or have the same bytes, count as one board, and so do those that a
   chain of such dumps in the evidence links, in any order of upload. Their differences still count.
+  Identical dumps are one board whatever their serials, so a model with no unit bytes stays unknown
+  until a senior corrects its map.
+- A withdrawal covers one upload, so the same bytes are evidence again if they're uploaded again as
+  healthy.
 - Only a dump that's labeled damaged can be repaired. If no donor is named, it's the newest dump in
   evidence.
 - `still_evidence` comes after a repair's other refusals, so a copy that arrives while the repair is
