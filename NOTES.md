@@ -15,6 +15,10 @@ None.
 8. No repair is saved while a copy of the customer's dump is in its evidence, whatever was uploaded
    or reinstated while it was being worked out.
 9. An upload is saved with every label that it was sent, or is refused.
+10. No repair is saved whose file fails one of its map's checksums at that moment, unless the request
+    allowed it and the report shows the failure.
+11. A dump that fails one of its map's checksums neither shapes that map nor serves as a donor.
+12. A byte of a sound block is changed only by a senior's correction.
 
 ## Other rules
 - A server is one shop, and all of its people see every dump, map and repair.
@@ -51,3 +55,11 @@ None.
   bytes.
 - A repair that's saved stays as it is when its map changes. If the map changes while one is being
   worked out, it gets 409 `map_changed`, and can be asked for again.
+- A checksum that's declared or removed while a repair is being worked out gives `map_changed`. The
+  upload or withdrawal of a failing dump doesn't, since that dump isn't evidence.
+- A failing dump links no boards, causes no `still_evidence`, and has no say in whether a new
+  checksum agrees. A map whose healthy dumps all fail has no evidence, so it takes no correction or
+  checksum, though those that it has can be removed.
+- An upload as repaired withdraws failing copies too, so removing a checksum doesn't bring them back.
+- The same checksum can be declared twice, and each counts toward the 32. A negative `start`, `end`
+  or `at` in one gets `bad_stretch`.
