@@ -1,5 +1,6 @@
 // A plain model of a map, which works out each byte by itself from the spec's words.
 import ./byte_map { Kind }
+import ./checksums { Method }
 import ./spans { Span }
 
 pub const length = 4
@@ -46,4 +47,41 @@ pub fn expected_kind(healthy: [Read], marks: [Mark], at: Int) -> Kind {
 
   if Set.of(healthy.map(read => read.bits[at])).size > 1 { return :unit }
   if boards_among(healthy) >= 3 { :fixed } else { :unknown }
+}
+
+fn reflected(value: Int, bits: Int) -> Int {
+  var mirror = 0
+  for bit in 0..bits { mirror = mirror * 2 + (value >> bit) % 2 }
+
+  mirror
+}
+
+// Long division, a bit at a time, from a register of all ones.
+fn crc_of(bytes: [u8], bits: Int, polynomial: Int, is_reflected: Bool) -> Int {
+  var register = (1 << bits) - 1
+  for byte in bytes {
+    for bit in 0..8 {
+      incoming = (Int(byte) >> (if is_reflected { bit } else { 7 - bit })) % 2
+      outgoing = register >> (bits - 1)
+      register = register * 2 % (1 << bits)
+      if incoming != outgoing { register ^= polynomial }
+    }
+  }
+
+  if is_reflected { reflected(register, bits) } else { register }
+}
+
+pub fn value_of(method: Method, bytes: [u8]) -> Int {
+  var value = 0
+  match method {
+    :sum8 => for byte in bytes { value = (value + byte) % 256 }
+    :sum16 => for byte in bytes { value = (value + byte) % 65_536 }
+    :neg8 => for byte in bytes { value = (value + 256 - byte) % 256 }
+    :xor8 => for byte in bytes { value ^= Int(byte) }
+    :crc16_ccitt => value = crc_of(bytes, 16, 0x1021, is_reflected: false)
+    :crc16_modbus => value = crc_of(bytes, 16, 0x8005, is_reflected: true)
+    :crc32 => value = crc_of(bytes, 32, 0x04c1_1db7, is_reflected: true) ^ 0xffff_ffff
+  }
+
+  value
 }

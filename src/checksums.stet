@@ -1,0 +1,71 @@
+// The checksums that a board keeps in its own memory.
+import crc
+import ./spans { Span }
+
+// The width is how many bytes the board stores.
+pub table Method | width: Int {
+  sum8           | 1
+  sum16          | 2
+  neg8           | 1
+  xor8           | 1
+  crc16_ccitt    | 2
+  crc16_modbus   | 2
+  crc32          | 4
+}
+
+const ccitt = crc.HighCrc.of(0x1021, 16)
+const modbus = crc.Crc.of(0xa001)  // 0x8005, reflected
+
+fn sum_of(bytes: [u8]) -> Int { bytes.sum(byte => Int(byte)) }
+
+fn xor_of(bytes: [u8]) -> u8 {
+  var mixed: u8 = 0
+  for byte in bytes { mixed ^= byte }
+
+  mixed
+}
+
+fn Method.value_of(self, bytes: [u8]) -> Int {
+  match self {
+    :sum8 => sum_of(bytes) % 256
+    :sum16 => sum_of(bytes) % 65_536
+    :neg8 => (-sum_of(bytes)).floor_mod(256)
+    :xor8 => xor_of(bytes)
+    :crc16_ccitt => ccitt.update_raw(0xffff, bytes)
+    :crc16_modbus => modbus.update_raw(0xffff, bytes)
+    :crc32 => crc.crc32(0, bytes)
+  }
+}
+
+pub type ByteOrder = big | little
+
+// It's computed over the stretch, and stored from offset `at`.
+pub data Checksum { method: Method, stretch: Span, at: Size, order: ByteOrder }
+
+// The stretch and the stored bytes are both inside a dump of this length, and don't overlap.
+pub fn Checksum.fits(self, length: Int) -> Bool {
+  stored_end = @at + @method.width
+  @stretch.start < @stretch.end <= length
+    and stored_end <= length
+    and (stored_end <= @stretch.start or @stretch.end <= @at)
+}
+
+pub fn Checksum.stored_in(self, bytes: [u8]) -> Int {
+  var value = 0
+  for place in 0..@method.width {
+    offset = match @order {
+      :big => place
+      :little => @method.width - 1 - place
+    }
+
+    value = value * 256 + bytes[@at + offset]
+  }
+
+  value
+}
+
+pub fn Checksum.computed_from(self, bytes: [u8]) -> Int {
+  @method.value_of(bytes[@stretch.start..@stretch.end])
+}
+
+pub fn Checksum.passes(self, bytes: [u8]) -> Bool { @stored_in(bytes) == @computed_from(bytes) }
