@@ -69,3 +69,6 @@ pub fn Checksum.computed_from(self, bytes: [u8]) -> Int {
 }
 
 pub fn Checksum.passes(self, bytes: [u8]) -> Bool { @stored_in(bytes) == @computed_from(bytes) }
+
+// One of a map's checksums.
+pub data Declared { id: Text, checksum: Checksum }

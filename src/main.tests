@@ -1,4 +1,5 @@
 // These tests run the real server on a simulated network, disk and clock.
+import codec
 import json
 import tasks
 import server/access_test { Customer }
@@ -583,12 +584,16 @@ test "each write's retry gets its first reply and saves nothing, whatever came b
     (withdrawn, correction) =
       (save(owner, "healthy", "C2"), correct(owner, 0, 1, "unit", "wm-100/2").text_at("id"))
     expect owner.put("/dumps/{withdrawn}/withdrawal", `{}`).status() == 204
+    _ = ["CC", "DD"].map(bytes => upload(owner, "model=wm-7&condition=healthy", bytes))
+    checksum = declare(owner, "sum8", 0, 1, at: 1, map: "wm-7/2").text_at("id")
     writes: List<(Text, Text, Text)> = [
       ("POST", "/dumps?model=wm-100&condition=healthy", "K9"),
       ("POST", "/dumps?model=wm-100&condition=repaired", "C1"),
       ("POST", "/repairs", json.object().put("damaged", damaged).finish()),
       ("POST", "/maps/wm-100/2/corrections", `{"start":0,"end":2,"kind":"fixed"}`),
       ("DELETE", "/maps/wm-100/2/corrections/{correction}", ""),
+      ("POST", "/maps/wm-7/2/checksums", `{"method":"xor8","start":0,"end":1,"at":1}`),
+      ("DELETE", "/maps/wm-7/2/checksums/{checksum}", ""),
       ("PUT", "/dumps/{donor}/withdrawal", `{}`),
       ("DELETE", "/dumps/{withdrawn}/withdrawal", ""),
     ]
@@ -600,11 +605,12 @@ test "each write's retry gets its first reply and saves nothing, whatever came b
 
     (other_method, other_path, other_body) = writes[each(0..writes.size)]
     _ = owner.call(other_method, other_path, other_body)
-    (listed, map) = (owner.get("/dumps").body, owner.get("/maps/wm-100/2").body)
+    pages = ["/dumps", "/maps/wm-100/2", "/maps/wm-7/2"]
+    shown = pages.map(page => owner.get(page).body)
 
     again = retrying.call(method, path, body)
     expect again.status() == first.status() and again.body == first.body
-    expect owner.get("/dumps").body == listed and owner.get("/maps/wm-100/2").body == map
+    expect pages.map(page => owner.get(page).body) == shown
   })
 }
 
@@ -790,6 +796,117 @@ test "each name in a query is taken, or the first that isn't is refused" with sc
   })
 }
 
+fn declare(
+  client: TestClient,
+  method: Str,
+  start: Int,
+  end: Int,
+  at: Int,
+  order: Str? = none,
+  map: Str = "wm-7/10",
+) -> Reply {
+  var body = json.object().put("method", method).put("start", start).put("end", end).put("at", at)
+  if order is some(given) { body = body.put("order", given) }
+  client.post("/maps/{map}/checksums", body.finish())
+}
+
+fn from_hex(hex: Str) -> List<u8> {
+  codec.from_hex(hex.replace(" ", "")) else panic("a test's dump is in hex")
+}
+
+// Uploads a dump of the model that has checksums, and returns its id.
+fn save_hex(client: TestClient, condition: Str, hex: Str) -> Text {
+  saved = upload(client, "model=wm-7&condition={condition}", from_hex(hex))
+  expect saved.status() == 201
+  saved.text_at("id")
+}
+
+fn json_list(replies: [Reply]) -> Text { "[{replies.map(reply => reply.body).join(",")}]" }
+
+// Uploads a dump of 22 bytes that has a checksum by each method, and declares them.
+fn declare_each_method(client: TestClient, model: Str) -> List<Reply> {
+  bytes = concat(["123456789", from_hex("dd 23 31 01 dd 29 b1 37 4b cb f4 39 26")])
+  _ = upload(client, "model={model}&condition=healthy", bytes)
+  map = "{model}/22"
+  [
+    declare(client, "sum8", 0, 9, at: 9, map: map),
+    declare(client, "neg8", 0, 9, at: 10, map: map),
+    declare(client, "xor8", 0, 9, at: 11, map: map),
+    declare(client, "sum16", 0, 9, at: 12, map: map),
+    declare(client, "crc16_ccitt", 0, 9, at: 14, map: map),
+    declare(client, "crc16_modbus", 0, 9, at: 16, order: "little", map: map),
+    declare(client, "crc32", 0, 9, at: 18, map: map),
+  ]
+}
+
+test "a senior declares a checksum by each method, and can take one back" with scenarios {
+  with_server(() => {
+    (ann, sam, map) = (hire("ann"), hire("sam", "senior"), "t/22")
+    replies = declare_each_method(sam, "t")
+    for at, reply in replies {
+      expect reply.status() == 201
+      expect reply.text_at("order") == if at == 5 { "little" } else { "big" }
+    }
+
+    expect replies[1].body.replace(replies[1].text_at("id"), "K")
+      == `{"id":"K","method":"neg8","start":0,"end":9,"at":10,"order":"big"}`
+    expect_conflict(declare(sam, "crc16_modbus", 0, 9, at: 16, map: map), "checksum_disagrees")
+    expect declare(sam, "sum8", 0, 9, at: 9, map: "u/22").status() == 404
+    expect declare(ann, "sum8", 0, 9, at: 9, map: map).status() == 403
+    expect declare(sam, "md5", 0, 9, at: 9, map: map).status() == 400
+    expect declare(sam, "sum8", 0, 9, at: 9, order: "middle", map: map).status() == 400
+    expect ann.get("/maps/{map}").json_at("checksums") == json_list(replies)
+    expect ann.get("/maps/t/23").json_at("checksums") == "[]"
+
+    path = "checksums/{replies[0].text_at("id")}"
+    expect sam.delete("/maps/u/22/{path}").status() == 404
+    expect [ann, sam, sam].map(it => it.delete("/maps/{map}/{path}").status()) == [403, 204, 404]
+    expect ann.get("/maps/{map}").json_at("checksums") == json_list(replies[1..])
+  })
+}
+
+test "a checksum that doesn't fit is refused, before its map is looked for" with scenarios {
+  with_server(() => {
+    owner = log_in("owner")
+    for (method, start, end, at) in [
+      ("crc32", 0, 9, 19),
+      ("sum16", 0, 9, 8),
+      ("sum16", 1, 9, 0),
+      ("sum8", 3, 3, 9),
+      ("sum8", 4, 3, 9),
+      ("sum8", 1, 23, 0),
+      ("sum8", -1, 3, 9),
+      ("sum8", 0, 3, -1),
+      ("crc32", 0, 3, Int.max_value()),
+    ] {
+      refusal = declare(owner, method, start, end, at, map: "t/22")
+      expect refusal.status() == 400 and refusal.text_at("error") == "bad_stretch"
+    }
+  })
+}
+
+// In each, offset 3 has the sum8 of 0..3, and 7..9 has the little-endian sum16 of 4..7.
+const summed_boards: List<Text> = [
+  "10 20 30 60 05 01 11 17 00 7e",
+  "10 20 30 60 06 01 22 29 00 7e",
+  "10 20 30 60 07 01 33 3b 00 7e",
+]
+
+fn declare_first(client: TestClient) -> Reply { declare(client, "sum8", 0, 3, at: 3) }
+
+test "a map has at most 32 checksums, even if two come at once" with scenarios {
+  with_server(() => {
+    owner = log_in("owner")
+    id = save_hex(owner, "healthy", summed_boards[0])
+    for _ in 0..31 { expect declare_first(owner).status() == 201 }
+    replies = simulate(only: [], () => tasks.map_index(2, _ => declare_first(owner)))
+    expect replies.map(reply => reply.status()).sorted() == [201, 409]
+    expect_conflict(declare(owner, "neg8", 0, 3, at: 3), "too_many")
+    expect owner.put("/dumps/{id}/withdrawal", `{}`).status() == 204
+    expect declare_first(owner).status() == 404
+  })
+}
+
 type Appliance = washer | dryer
 
 data PlainDump {
@@ -959,6 +1076,7 @@ fn set_up_shop(name: Str) -> Customer {
   damaged = upload(technician, "model={name}&condition=damaged&serial={name}", "abd").text_at("id")
   _ = repair(technician, damaged, donor)
   _ = correct(senior, 0, 2, "unit", "{name}/3")
+  _ = declare_each_method(senior, name)
   mislabeled = upload(technician, "model={name}&condition=healthy", "xyz").text_at("id")
   _ = senior.put("/dumps/{mislabeled}/withdrawal", `{}`)
   Customer {

@@ -1,20 +1,24 @@
-// The routes that show a model's map, and correct it.
+// The routes that show a model's map, correct it, and declare its checksums.
 import error
 import json { Json }
 import server/http { Created, Reply, Request, Response, SignedIn, Staff, WithSlashes }
 import server/verbs { Verbs }
 import ./accounts
 import ./byte_map { Correction, Kind }
+import ./checksums { ByteOrder, Checksum, Declared, Method }
 import ./dump { Layout, Length }
 import ./evidence
 import ./spans { Span }
 import ./state { database, Reason, SavedCorrection }
+import ./verdicts { Verdicts }
 
 // A model's name may have a slash, which is sent as %2F.
 pub fn add_routes(edit router: http.Router<Text>) {
   router.read("GET /maps/:model*/:length", show)
   router.write("POST /maps/:model*/:length/corrections", add_correction)
   router.write("DELETE /maps/:model*/:length/corrections/:id", remove_correction)
+  router.write("POST /maps/:model*/:length/checksums", add_checksum)
+  router.write("DELETE /maps/:model*/:length/checksums/:id", remove_checksum)
 }
 
 fn layout_in(model: WithSlashes, length: Length) -> Layout {
@@ -36,6 +40,20 @@ fn correction_view(id: Str, saved: SavedCorrection) -> CorrectionView {
   CorrectionView { id, start: span.start, end: span.end, kind, reason, saved_by, saved_at }
 }
 
+data ChecksumView is Json {
+  id: Text,
+  method: Method,
+  start: Int,
+  end: Int,
+  at: Int,
+  order: ByteOrder,
+}
+
+fn checksum_view(declared: Declared) -> ChecksumView {
+  Declared { id, checksum: Checksum { method, stretch, at, order } } = declared
+  ChecksumView { id, method, start: stretch.start, end: stretch.end, at, order }
+}
+
 data MapView is Json {
   model: Text,
   length: Int,
@@ -45,6 +63,7 @@ data MapView is Json {
   unit: List<Span>,
   unknown: List<Span>,
   corrections: List<CorrectionView>,
+  checksums: List<ChecksumView>,
 }
 
 fn show(_: SignedIn<Text>, request: Request, model: WithSlashes, length: Length) -> MapView {
@@ -61,8 +80,13 @@ fn show(_: SignedIn<Text>, request: Request, model: WithSlashes, length: Length)
       unknown: byte_map.spans_of(map.kinds, :unknown),
       corrections: evidence.saved_corrections(state, layout)
         .map(((id, saved)) => correction_view(id, saved)),
+      checksums: state.checksums_for(layout).map(checksum_view),
     }
   })
+}
+
+fn no_evidence() -> error.Error {
+  error.not_found("there's no healthy dump of this model and length")
 }
 
 // Every read of a map applies all of its corrections.
@@ -85,9 +109,7 @@ fn add_correction(
   correction = Correction { span: Span { start: new.start, end: new.end }, kind: new.kind }
   database.write(request, caller, (state, tx) => {
     // Otherwise a mistyped model would be corrected, and the real one left as it was.
-    if evidence.ids_for(state, layout).is_empty() {
-      fail error.not_found("there's no healthy dump of this model and length")
-    }
+    if evidence.ids_for(state, layout).is_empty() { fail no_evidence() }
 
     if state.corrections.count_under(layout) >= max_corrections {
       fail error.conflict("a map can have {max_corrections} corrections", code: "too_many")
@@ -117,6 +139,65 @@ fn remove_correction(
   database.write(request, caller, (state, _) => {
     if not state.corrections.has((layout, id)) { fail error.not_found() }
     state.corrections.remove((layout, id))
+    http.empty(204)
+  })
+}
+
+const max_checksums = 32
+
+data NewChecksum is Json { method: Method, start: Int, end: Int, at: Int, order: ByteOrder = :big }
+
+fn NewChecksum.fitted_to(self, length: Length) -> Checksum? {
+  stretch = Span { start: try Size.of(@start), end: try Size.of(@end) }
+  checksum = Checksum { method: @method, stretch, at: try Size.of(@at), order: @order }
+  if checksum.fits(length) { checksum } else { none }
+}
+
+fn add_checksum(
+  caller: Staff<Text>,
+  request: Request,
+  model: WithSlashes,
+  length: Length,
+  new: NewChecksum,
+) -> Response {
+  layout = layout_in(model, length)
+  checksum = new.fitted_to(length) else fail error.bad_request(
+    "the stretch needs start < end <= length, and the stored bytes have to fit outside it",
+    code: "bad_stretch",
+  )
+
+  known = database.read(request, state => {
+    Verdicts.on(state, evidence.ids_for(state, layout), [checksum])
+  })
+
+  database.write(request, caller, (state, tx) => {
+    ids = evidence.ids_for(state, layout)
+    if ids.is_empty() { fail no_evidence() }
+    if state.checksums.count_under(layout) >= max_checksums {
+      fail error.conflict("a map can have {max_checksums} checksums", code: "too_many")
+    }
+
+    if 2 * ids.count(id => known.passes(state, id, [checksum])) <= ids.size {
+      fail error.conflict("more than half of the evidence has to pass", code: "checksum_disagrees")
+    }
+
+    id = tx.new_id()
+    state.checksums.insert((layout, id), checksum)
+    Created(checksum_view(Declared { id, checksum })).respond()
+  })
+}
+
+fn remove_checksum(
+  caller: Staff<Text>,
+  request: Request,
+  model: WithSlashes,
+  length: Length,
+  id: Str,
+) -> Response {
+  layout = layout_in(model, length)
+  database.write(request, caller, (state, _) => {
+    if not state.checksums.has((layout, id)) { fail error.not_found() }
+    state.checksums.remove((layout, id))
     http.empty(204)
   })
 }

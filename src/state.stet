@@ -2,6 +2,7 @@
 import server/saved_state { Tx }
 import server/store
 import ./byte_map { Correction }
+import ./checksums { Checksum, Declared }
 import ./dump { Dump, Layout }
 import ./graft { Findings }
 import ./roles { Role }
@@ -56,6 +57,7 @@ pub type State {
   // A repair file is saved as a dump that's labeled `repaired`, and its report has the same id.
   pub reports: store.Table<Text, Report, store.OnDisk> = store.Table(),
   pub corrections: store.Table<(Layout, Text), SavedCorrection> = store.Table(),
+  pub checksums: store.Table<(Layout, Text), Checksum> = store.Table(),
   // By the dump's id.
   pub withdrawals: store.Table<Text, Withdrawal> = store.Table(),
 }
@@ -100,6 +102,28 @@ pub fn State.bytes_of(self, id: Str) -> List<u8> {
   claim @contents.row(id) == result
 
   @contents.get(id) else panic("every dump has its bytes")
+}
+
+// Returns a map's checksums, oldest first.
+pub fn State.checksums_for(self, layout: Layout) -> List<Declared> {
+  claim @has_checksums(layout, result)
+
+  @checksums.all().under(layout).to_list().map((((_, id), checksum)) => Declared { id, checksum })
+}
+
+// These are all of a map's checksums, oldest first.
+pub spec fn State.has_checksums(self, layout: Layout, listed: [Declared]) -> Bool {
+  (every declared in listed { @checksums.row((layout, declared.id)) == declared.checksum })
+    and (every id: Text {
+      if @checksums.row((layout, id)) is not none {
+        any declared in listed { declared.id == id }
+      }
+    })
+    and every i in 1..listed.size { listed[i - 1].id < listed[i].id }
+}
+
+pub spec fn State.dump_passes(self, id: Text, checksum: Checksum) -> Bool {
+  @contents.row(id) is some(bytes) and checksum.passes(bytes)
 }
 
 pub fn State.has_repaired(self, sha256: Str) -> Bool {
@@ -162,7 +186,7 @@ pub State is saved_state.Stored {
 
   fn rules(before: State, after: State, edit tx: Tx) {
     // A new table won't compile until it's listed here.
-    State { dumps, contents, reports, corrections, withdrawals } = after
+    State { dumps, contents, reports, corrections, checksums, withdrawals } = after
 
     labels_stay = dumps.all_old_rows(before.dumps, _ => false)
     kept_labels_stay = tx.keeps_rule("a dump's labels never change", labels_stay)
@@ -243,6 +267,18 @@ pub State is saved_state.Stored {
 
     kept_corrections_fit = tx.keeps_rule("a correction is inside its map", corrections_fit)
     proved require kept_corrections_fit
+
+    seniors_declare = checksums.all_changes(before.checksums, (_, _, _) => is_senior)
+    kept_seniors_declare = tx.keeps_rule("only a senior changes a map's checksums", seniors_declare)
+    proved require kept_seniors_declare
+
+    checksums_fit = checksums.all_changes(before.checksums, ((layout, _), _, new) => {
+      checksum = new else return true
+      checksum.fits(layout.length)
+    })
+
+    kept_checksums_fit = tx.keeps_rule("a checksum fits its map", checksums_fit)
+    proved require kept_checksums_fit
 
     // These are proved and not guarded, so that no change has to wait while dumps are hashed or
     // read.

@@ -168,3 +168,20 @@ test "a withdrawn dump can't be a donor" {
     add_repair(edit state, "new", donor: "healthy")
   }) == "a donor is a healthy dump of the same model and length"
 }
+
+// It passes if a dump's two bytes are the same.
+fn add_checksum(edit state: State, at: Size = 1) {
+  checksum = Checksum { method: :sum8, stretch: Span { start: 0, end: 1 }, at, order: :big }
+  state.checksums.insert((sample(:healthy).layout(), "new"), checksum)
+}
+
+test "only a senior changes a map's checksums" {
+  expect broken_rule(:senior, state => add_checksum(edit state)) is none
+  expect broken_rule(:technician, state => add_checksum(edit state))
+    == "only a senior changes a map's checksums"
+}
+
+test "a checksum fits its map" {
+  at = each(0, 2)
+  expect broken_rule(state => add_checksum(edit state, at)) == "a checksum fits its map"
+}
