@@ -1,15 +1,24 @@
 // Which dumps count as evidence, and what they show.
 import ./boards
 import ./byte_map { Correction, Kind }
+import ./checksums { Checksum, Declared }
 import ./dump { Dump, Layout }
 import ./state { SavedCorrection, State }
+import ./verdicts { Verdicts }
 
-pub spec fn is_evidence(state: State, layout: Layout, id: Text) -> Bool {
+// It would be evidence if its map had no checksums.
+pub spec fn is_candidate(state: State, layout: Layout, id: Text) -> Bool {
   state.dumps.row(id) is some(labels)
     and labels.condition is :healthy
     and labels.model == layout.model
     and labels.length == layout.length
     and state.withdrawals.row(id) is none
+}
+
+pub spec fn is_evidence(state: State, layout: Layout, id: Text) -> Bool {
+  is_candidate(state, layout, id) and every key: Text {
+    if state.checksums.row((layout, key)) is some(checksum) { state.dump_passes(id, checksum) }
+  }
 }
 
 pub spec fn byte_at(state: State, id: Text, at: Int) -> u8? {
@@ -29,9 +38,8 @@ pub spec fn labels_in(state: State, ids: [Text]) -> [Dump] {
   ids.filter_map(id => state.dumps.row(id))
 }
 
-// Returns the ids of the dumps that a map is learned from, oldest first.
-pub fn ids_for(state: State, layout: Layout) -> List<Text> {
-  claim every id: Text { result.has(id) == is_evidence(state, layout, id) }
+fn candidates_for(state: State, layout: Layout) -> List<Text> {
+  claim every id: Text { result.has(id) == is_candidate(state, layout, id) }
 
   state.dumps
     .all_with_key(it => it.healthy, layout)
@@ -39,18 +47,51 @@ pub fn ids_for(state: State, layout: Layout) -> List<Text> {
     .filter(id => not state.withdrawals.has(id))
 }
 
-pub spec fn is_copy_in_evidence(state: State, original: Dump, id: Text) -> Bool {
-  is_evidence(state, original.layout(), id) and state.dumps.row(id)?.sha256 == original.sha256
+// Tries a map's checksums, and any that are proposed, on each dump that could be its evidence.
+pub fn try_checksums(state: State, layout: Layout, proposed: [Checksum] = []) -> Verdicts {
+  claim identical(result.read_from, state)
+
+  wanted = state.checksums_for(layout).map(declared => declared.checksum) + proposed
+  Verdicts.on(state, candidates_for(state, layout), wanted)
 }
 
-// Returns the id of the newest dump that has this one's checksum, in the evidence for its layout.
-pub fn newest_copy(state: State, original: Dump) -> Text? {
-  claim if result is some(id) { is_copy_in_evidence(state, original, id) }
-  claim every id: Text {
-    if is_copy_in_evidence(state, original, id) { result is some(newest) and id <= newest }
+// Returns the ids of the dumps that a map is learned from, oldest first. `known` only saves time.
+pub fn ids_for(state: State, layout: Layout, known: Verdicts) -> List<Text> {
+  claim every id in result { is_candidate(state, layout, id) }
+  claim if state.keeps_dumps_of(known.read_from) {
+    every id: Text { result.has(id) == is_evidence(state, layout, id) }
   }
 
-  ids_for(state, original.layout()).last_where(id => state.labels_of(id).sha256 == original.sha256)
+  wanted = state.checksums_for(layout).map(declared => declared.checksum)
+  candidates_for(state, layout).filter(id => known.passes(state, id, wanted))
+}
+
+// Returns the ids of the dumps that only a checksum keeps out of the evidence, oldest first.
+pub fn failing_ids(state: State, layout: Layout, known: Verdicts) -> List<Text> {
+  claim if state.keeps_dumps_of(known.read_from) {
+    every id: Text {
+      result.has(id) == (is_candidate(state, layout, id) and not is_evidence(state, layout, id))
+    }
+  }
+
+  passing = Set.of(ids_for(state, layout, known))
+  candidates_for(state, layout).filter(id => not passing.has(id))
+}
+
+pub spec fn is_candidate_copy(state: State, original: Dump, id: Text) -> Bool {
+  is_candidate(state, original.layout(), id) and state.dumps.row(id)?.sha256 == original.sha256
+}
+
+// Returns the id of the newest candidate that has this dump's layout and SHA-256. It's evidence
+// just if this dump passes the map's checksums.
+pub fn newest_copy(state: State, original: Dump) -> Text? {
+  claim if result is some(id) { is_candidate_copy(state, original, id) }
+  claim every id: Text {
+    if is_candidate_copy(state, original, id) { result is some(newest) and id <= newest }
+  }
+
+  candidates_for(state, original.layout())
+    .last_where(id => state.labels_of(id).sha256 == original.sha256)
 }
 
 // Returns whether the dumps differ at each offset. It holds only two of them in memory at a time.
@@ -119,12 +160,14 @@ fn corrections_for(state: State, layout: Layout) -> List<Correction> {
 pub data LearnedMap {
   evidence: List<Text>,
   corrections: List<Correction>,
+  checksums: List<Declared>,
   boards: Int,
   kinds: List<Kind>,
 }
 
 pub spec fn LearnedMap.is_learned_from(self, state: State, layout: Layout) -> Bool {
   @kinds.size == layout.length
+    and state.has_checksums(layout, @checksums)
     and @boards <= @evidence.size
     and (every id in @evidence { state.contents.row(id) is not none })
     and boards.is_count(@boards, labels_in(state, @evidence))
@@ -144,10 +187,10 @@ pub spec fn LearnedMap.is_learned_from(self, state: State, layout: Layout) -> Bo
 }
 
 // A map isn't saved. It's worked out each time, so it can't fall behind the dumps.
-pub fn learn(state: State, layout: Layout) -> LearnedMap {
-  claim result.is_learned_from(state, layout)
+pub fn learn(state: State, layout: Layout, known: Verdicts) -> LearnedMap {
+  claim if state.keeps_dumps_of(known.read_from) { result.is_learned_from(state, layout) }
 
-  evidence = ids_for(state, layout)
+  evidence = ids_for(state, layout, known)
   labels = evidence.map(id => state.labels_of(id))
   board_count = boards.count(labels)
   var kinds = find_variation(state, evidence, layout.length)
@@ -155,16 +198,28 @@ pub fn learn(state: State, layout: Layout) -> LearnedMap {
 
   corrections = corrections_for(state, layout)
   byte_map.correct(edit kinds, corrections)
-  LearnedMap { evidence, corrections, boards: board_count, kinds }
+  LearnedMap {
+    evidence,
+    corrections,
+    checksums: state.checksums_for(layout),
+    boards: board_count,
+    kinds,
+  }
 }
 
 // Returns whether nothing that this map came from has changed.
-pub fn LearnedMap.is_current(self, state: State, layout: Layout) -> Bool {
+pub fn LearnedMap.is_current(self, state: State, layout: Layout, known: Verdicts) -> Bool {
   claim every earlier: State {
-    if result and @is_learned_from(earlier, layout) and state.keeps_dumps_of(earlier) {
+    if result
+        and @is_learned_from(earlier, layout)
+        and state.keeps_dumps_of(earlier)
+        and state.keeps_dumps_of(known.read_from) {
       @is_learned_from(state, layout)
     }
   }
 
-  @evidence == ids_for(state, layout) and @corrections == corrections_for(state, layout)
+  // The checksums come first, since every dump would have to be read for a new one.
+  @checksums == state.checksums_for(layout)
+    and @evidence == ids_for(state, layout, known)
+    and @corrections == corrections_for(state, layout)
 }

@@ -907,6 +907,124 @@ test "a map has at most 32 checksums, even if two come at once" with scenarios {
   })
 }
 
+fn declare_second(client: TestClient) -> Reply {
+  declare(client, "sum16", 4, 7, at: 7, order: "little")
+}
+
+const blank = "ff ff ff ff ff ff ff ff ff ff"
+
+// It fails the first checksum, and passes the second.
+const half_sound = "10 ff ff 60 09 02 f8 03 01 00"
+
+fn expect_evidence(client: TestClient, passing: [Text], failing: [Text]) {
+  map = client.get("/maps/wm-7/10")
+  expect map.json_at("evidence") == json.encode(passing)
+  expect map.json_at("failing") == json.encode(failing)
+}
+
+test "a blank read stops shaping a map once most of the evidence passes a checksum" with scenarios {
+  with_server(() => {
+    owner = log_in("owner")
+    (first, bad) = (save_hex(owner, "healthy", summed_boards[0]), save_hex(owner, "healthy", blank))
+    expect_conflict(declare_first(owner), "checksum_disagrees")
+    healthy = [first] + summed_boards[1..].map(hex => save_hex(owner, "healthy", hex))
+    before = owner.get("/maps/wm-7/10")
+    expect before.int_at("boards") == 4 and spans_at(before, "unit") == "0..10"
+
+    expect declare_first(owner).status() == 201 and declare_second(owner).status() == 201
+    expect_evidence(owner, healthy, failing: [bad])
+    after = owner.get("/maps/wm-7/10")
+    expect after.int_at("boards") == 3 and spans_at(after, "unit") == "4..5 6..8"
+    expect owner.get("/dumps/{bad}").json_at("withdrawal") == "null"
+  })
+}
+
+// The three boards, a blank read that's labeled healthy, both checksums, and `half_sound`.
+data SummedShop { healthy: List<Text>, blank: Text, first: Text, second: Text, damaged: Text }
+
+fn SummedShop.new(senior: TestClient) -> SummedShop {
+  SummedShop {
+    healthy: summed_boards.map(hex => save_hex(senior, "healthy", hex)),
+    blank: save_hex(senior, "healthy", blank),
+    first: declare_first(senior).text_at("id"),
+    second: declare_second(senior).text_at("id"),
+    damaged: save_hex(senior, "damaged", half_sound),
+  }
+}
+
+test "a failing dump is neither evidence nor a donor, until its checksum is removed"
+    with scenarios {
+  with_server(() => {
+    owner = log_in("owner")
+    shop = SummedShop(owner)
+    expect_conflict(repair(owner, shop.damaged, shop.blank), "donor_not_healthy")
+    twin = save_hex(owner, "healthy", half_sound)
+    expect_evidence(owner, shop.healthy, failing: [shop.blank, twin])
+    expect repair(owner, shop.damaged).text_at("donor") == shop.healthy[2]
+    expect owner.put("/dumps/{shop.blank}/withdrawal", `{}`).status() == 204
+    expect_evidence(owner, shop.healthy, failing: [twin])
+
+    expect owner.delete("/maps/wm-7/10/checksums/{shop.first}").status() == 204
+    expect_evidence(owner, shop.healthy + [twin], failing: [])
+    expect_still_evidence(repair(owner, shop.damaged), twin)
+
+    power_loss()
+    start([])
+    map = owner.get("/maps/wm-7/10")
+    expect map.int_at("checksums.size") == 1 and map.text_at("checksums.0.id") == shop.second
+  })
+}
+
+test "failing dumps have no say in a new checksum, and don't give a map evidence" with scenarios {
+  with_server(() => {
+    owner = log_in("owner")
+    only = save_hex(owner, "healthy", summed_boards[0])
+    expect declare_first(owner).status() == 201
+    for _ in 0..2 { _ = save_hex(owner, "healthy", blank) }
+    expect_conflict(declare(owner, "xor8", 0, 1, at: 1), "checksum_disagrees")
+    expect declare_second(owner).status() == 201
+
+    expect owner.put("/dumps/{only}/withdrawal", `{}`).status() == 204
+    expect declare(owner, "xor8", 0, 1, at: 1).status() == 404
+    expect correct(owner, 0, 1, "unit", "wm-7/10").status() == 404
+    expect_conflict(repair(owner, save_hex(owner, "damaged", half_sound)), "no_donor")
+  })
+}
+
+test "removing a checksum doesn't bring back a copy of a repair file" with scenarios {
+  with_server(() => {
+    owner = log_in("owner")
+    shop = SummedShop(owner)
+    _ = [save_hex(owner, "healthy", half_sound), save_hex(owner, "repaired", half_sound)]
+    expect owner.delete("/maps/wm-7/10/checksums/{shop.first}").status() == 204
+    expect_evidence(owner, shop.healthy, failing: [shop.blank])
+  })
+}
+
+test "a checksum is judged by every dump that was saved before it" with scenarios {
+  with_server(() => {
+    (ann, sam) = (hire("ann"), hire("sam", "senior"))
+    _ = save_hex(ann, "healthy", summed_boards[0])
+    arriving = from_hex(each(blank, summed_boards[1]))
+    replies = simulate(only: [], () => tasks.map_index(2, task => {
+      if task == 0 {
+        declare_first(sam)
+      } else {
+        upload(ann, "model=wm-7&condition=healthy", arriving)
+      }
+    }))
+
+    (declared, saved) = (replies[0], replies[1])
+    if arriving != from_hex(blank) {
+      expect declared.status() == 201
+    } else if declared.status() == 201 {
+      expect declared.text_at("id") < saved.text_at("id")
+    } else {
+      expect_conflict(declared, "checksum_disagrees")
+    }
+  })
+}
+
 type Appliance = washer | dryer
 
 data PlainDump {

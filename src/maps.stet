@@ -10,7 +10,6 @@ import ./dump { Layout, Length }
 import ./evidence
 import ./spans { Span }
 import ./state { database, Reason, SavedCorrection }
-import ./verdicts { Verdicts }
 
 // A model's name may have a slash, which is sent as %2F.
 pub fn add_routes(edit router: http.Router<Text>) {
@@ -58,6 +57,7 @@ data MapView is Json {
   model: Text,
   length: Int,
   evidence: List<Text>,
+  failing: List<Text>,
   boards: Int,
   fixed: List<Span>,
   unit: List<Span>,
@@ -69,11 +69,13 @@ data MapView is Json {
 fn show(_: SignedIn<Text>, request: Request, model: WithSlashes, length: Length) -> MapView {
   layout = layout_in(model, length)
   database.read(request, state => {
-    map = evidence.learn(state, layout)
+    known = evidence.try_checksums(state, layout)
+    map = evidence.learn(state, layout, known)
     MapView {
       model: layout.model,
       length,
       evidence: map.evidence,
+      failing: evidence.failing_ids(state, layout, known),
       boards: map.boards,
       fixed: byte_map.spans_of(map.kinds, :fixed),
       unit: byte_map.spans_of(map.kinds, :unit),
@@ -107,9 +109,10 @@ fn add_correction(
   }
 
   correction = Correction { span: Span { start: new.start, end: new.end }, kind: new.kind }
+  known = database.read(request, state => evidence.try_checksums(state, layout))
   database.write(request, caller, (state, tx) => {
     // Otherwise a mistyped model would be corrected, and the real one left as it was.
-    if evidence.ids_for(state, layout).is_empty() { fail no_evidence() }
+    if evidence.ids_for(state, layout, known).is_empty() { fail no_evidence() }
 
     if state.corrections.count_under(layout) >= max_corrections {
       fail error.conflict("a map can have {max_corrections} corrections", code: "too_many")
@@ -166,12 +169,10 @@ fn add_checksum(
     code: "bad_stretch",
   )
 
-  known = database.read(request, state => {
-    Verdicts.on(state, evidence.ids_for(state, layout), [checksum])
-  })
+  known = database.read(request, state => evidence.try_checksums(state, layout, [checksum]))
 
   database.write(request, caller, (state, tx) => {
-    ids = evidence.ids_for(state, layout)
+    ids = evidence.ids_for(state, layout, known)
     if ids.is_empty() { fail no_evidence() }
     if state.checksums.count_under(layout) >= max_checksums {
       fail error.conflict("a map can have {max_checksums} checksums", code: "too_many")

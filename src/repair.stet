@@ -8,8 +8,9 @@ import ./dump { Dump, Layout }
 import ./evidence { LearnedMap }
 import ./graft
 import ./state { Report, State }
+import ./verdicts { Verdicts }
 
-// This file and report are right for the dumps and corrections that are in this state.
+// This file and report are right for the dumps, corrections and checksums that are in this state.
 pub spec fn is_repair(state: State, bytes: [u8], report: Report, map: LearnedMap) -> Bool {
   state.dumps.row(report.damaged) is some(customer)
     and customer.condition is :damaged
@@ -28,19 +29,22 @@ pub type Draft {
   pub readonly report: Report,
   sha256: Text,
   map: LearnedMap,
+  known: Verdicts,
   read_from: ProofOnly<State>,
 }
   claim is_repair(@read_from, @bytes, @report, @map)
   claim dump.is_checksum(@sha256, @bytes)
+  claim identical(@known.read_from, @read_from)
 
 // Without a `wanted` donor, this takes the newest dump that's evidence.
-fn choose_donor(state: State, customer: Dump, wanted: Text?) -> Text {
+fn choose_donor(state: State, customer: Dump, wanted: Text?, known: Verdicts) -> Text {
+  proved require identical(known.read_from, state)
   claim if succeeds { evidence.is_evidence(state, customer.layout(), result) }
   claim if succeeds and wanted is some(id) { result == id }
 
-  candidates = evidence.ids_for(state, customer.layout())
+  donors = evidence.ids_for(state, customer.layout(), known)
   id = wanted else {
-    return candidates.last()
+    return donors.last()
       else fail error.conflict("there's no healthy dump of this model and length", code: "no_donor")
   }
 
@@ -49,9 +53,9 @@ fn choose_donor(state: State, customer: Dump, wanted: Text?) -> Text {
     fail error.conflict("the donor has to match in model and length", code: "donor_mismatch")
   }
 
-  if not candidates.has(id) {
+  if not donors.has(id) {
     fail error.conflict(
-      "the donor has to be a healthy dump that isn't withdrawn",
+      "the donor has to be a healthy dump that isn't withdrawn and fails no checksum",
       code: "donor_not_healthy",
     )
   }
@@ -120,13 +124,14 @@ pub fn draft(state: State, damaged: Str, wanted_donor: Text?) -> Draft {
     fail error.conflict("only a damaged dump can be repaired", code: "not_damaged")
   }
 
-  donor = choose_donor(state, customer, wanted_donor)
-  map = evidence.learn(state, customer.layout())
+  known = evidence.try_checksums(state, customer.layout())
+  donor = choose_donor(state, customer, wanted_donor, known)
+  map = evidence.learn(state, customer.layout(), known)
   proof three_boards_are_apart(state, map.evidence, map.boards)
   grafted = graft.graft(map.kinds, customer: state.bytes_of(damaged), donor: state.bytes_of(donor))
   report = Report { damaged, donor, boards: map.boards, findings: grafted.findings }
   sha256 = dump.checksum(grafted.bytes)
-  Draft { bytes: grafted.bytes, report, sha256, map, read_from: proof_only(state) }
+  Draft { bytes: grafted.bytes, report, sha256, map, known, read_from: proof_only(state) }
 }
 
 // Saves a draft's file as a repaired dump, and its report under the same id. The evidence is
@@ -151,11 +156,12 @@ pub fn save(edit state: State, id: Str, made: Draft, saved_by: Str, saved_at: Mo
   }
 
   customer = state.labels_of(made.report.damaged)
-  if not made.map.is_current(state, customer.layout()) {
+  if not made.map.is_current(state, customer.layout(), made.known) {
     fail error.conflict("the map changed meanwhile, so ask again", code: "map_changed")
   }
 
-  if evidence.newest_copy(state, customer) is some(twin) {
+  if evidence.newest_copy(state, customer) is some(twin)
+      and state.passes_checksums(made.report.damaged) {
     // The store made this id, so it's safe to log and to send.
     fail error.conflict(
       error.any_text("healthy dump {twin} has the same bytes, and a senior can withdraw it"),

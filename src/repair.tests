@@ -1,4 +1,5 @@
 import ./byte_map { Correction }
+import ./checksums { Checksum }
 import ./dump { Condition }
 import ./plain { Mark, Read, Serial, boards_among, bytes_for, expected_kind, length }
 import ./spans { Span }
@@ -101,6 +102,12 @@ test "a repair matches a plain model" (
   }
 }
 
+// It passes if a dump's last two bytes are the same.
+fn add_checksum(edit state: State, model: dump.Label, id: Str) {
+  checksum = Checksum { method: :sum8, stretch: Span { start: 2, end: 3 }, at: 3, order: :big }
+  state.checksums.insert((Layout { model, length }, id), checksum)
+}
+
 table Meanwhile        | changes_map: Bool {
   healthy_upload       | true
   healthy_copy         | true
@@ -108,6 +115,12 @@ table Meanwhile        | changes_map: Bool {
   reinstatement        | true
   correction           | true
   removed_correction   | true
+  checksum             | true
+  removed_checksum     | true
+  redeclared_checksum  | true
+  failing_upload       | false
+  failing_withdrawal   | false
+  other_map_checksum   | false
   damaged_upload       | false
   other_model_upload   | false
   other_map_correction | false
@@ -120,6 +133,9 @@ test "a draft is saved as it is, unless its map has changed meanwhile" {
   mark = Mark { first: 0, last: 1, kind: :fixed }
   own: [u8; 4] = [7; 4]
   var state = shop_with([kept, kept, Upload { ..kept, is_withdrawn: true }], [mark], own)
+  bad: [u8; 4] = [0, 0, 0, 1]
+  state.add_dump("failing", labels_for("M", :healthy, none, bad), bad)
+  add_checksum(edit state, "M", "first")
   made = draft(state, "customer", none)
 
   (change, new) = (each(Meanwhile.all), bytes_for([false; 4]))
@@ -131,6 +147,15 @@ test "a draft is saved as it is, unless its map has changed meanwhile" {
     :correction =>
       add_mark(edit state, Layout { model: "M", length }, 1, Mark { ..mark, kind: :unit })
     :removed_correction => state.corrections.remove((Layout { model: "M", length }, "000000"))
+    :checksum => add_checksum(edit state, "M", "second")
+    :removed_checksum => state.checksums.remove((Layout { model: "M", length }, "first"))
+    :redeclared_checksum => {
+      state.checksums.remove((Layout { model: "M", length }, "first"))
+      add_checksum(edit state, "M", "second")
+    }
+    :failing_upload => state.add_dump("new", labels_for("M", :healthy, none, bad), bad)
+    :failing_withdrawal => withdraw(edit state, "failing")
+    :other_map_checksum => add_checksum(edit state, "N", "second")
     :damaged_upload => state.add_dump("new", labels_for("M", :damaged, none, new), new)
     :other_model_upload => state.add_dump("new", labels_for("N", :healthy, none, new), new)
     :other_map_correction => add_mark(edit state, Layout { model: "N", length }, 1, mark)

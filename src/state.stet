@@ -126,6 +126,25 @@ pub spec fn State.dump_passes(self, id: Text, checksum: Checksum) -> Bool {
   @contents.row(id) is some(bytes) and checksum.passes(bytes)
 }
 
+// These bytes pass every checksum of this map.
+pub spec fn State.accepts(self, layout: Layout, bytes: [u8]) -> Bool {
+  every id: Text {
+    if @checksums.row((layout, id)) is some(checksum) { checksum.passes(bytes) }
+  }
+}
+
+// Returns whether a dump passes all of its map's checksums. It's only read if there are some.
+pub fn State.passes_checksums(self, id: Str) -> Bool {
+  claim if @dumps.row(id) is some(labels) and @contents.row(id) is some(bytes) {
+    result == @accepts(labels.layout(), bytes)
+  }
+
+  listed = @checksums_for(@labels_of(id).layout())
+  if listed.is_empty() { return true }
+  bytes = @bytes_of(id)
+  listed.all(declared => declared.checksum.passes(bytes))
+}
+
 pub fn State.has_repaired(self, sha256: Str) -> Bool {
   claim result == any id: Text {
     @dumps.row(id) is some(saved) and saved.condition is :repaired and saved.sha256 == sha256
@@ -229,7 +248,14 @@ pub State is saved_state.Stored {
       tx.keeps_rule("a donor is a healthy dump of the same model and length", donors_match)
     proved require kept_donors_match
 
-    // This one is only guarded, since the two dumps are read before the change begins.
+    // These are only guarded, since the dumps are read before the change begins.
+    donors_pass = reports.all_changes(before.reports, (_, _, new) => {
+      report = new else return true
+      dumps.has(report.donor) and after.passes_checksums(report.donor)
+    })
+
+    tx.guard_rule("a donor passes its map's checksums", donors_pass)
+
     files_match = reports.all_changes(before.reports, (id, _, new) => {
       report = new else return true
       file = contents.get(id) else return false
@@ -328,7 +354,8 @@ spec fn leaves_no_repair_in_evidence(before: State, after: State) -> Bool {
 }
 
 // The harm: a copy of the customer's dump in the evidence makes its damage look like unit bytes. So
-// when a repair is saved, every healthy dump of that model with those very bytes is withdrawn.
+// when a repair is saved, every healthy dump of that model with those very bytes is withdrawn, or
+// fails a checksum.
 spec fn repairs_nothing_against_itself(before: State, after: State) -> Bool {
   every id: Text {
     if before.reports.row(id) is none
@@ -338,7 +365,10 @@ spec fn repairs_nothing_against_itself(before: State, after: State) -> Bool {
         if after.dumps.row(other) is some(twin)
             and twin.model == customer.model
             and after.contents.row(other) == after.contents.row(report.damaged) {
-          twin.condition is not :healthy or after.withdrawals.row(other) is not none
+          twin.condition is not :healthy
+            or after.withdrawals.row(other) is not none
+            or (after.contents.row(other) is some(bytes)
+              and not after.accepts(twin.layout(), bytes))
         }
       }
     }

@@ -185,3 +185,10 @@ test "a checksum fits its map" {
   at = each(0, 2)
   expect broken_rule(state => add_checksum(edit state, at)) == "a checksum fits its map"
 }
+
+test "a donor passes its map's checksums" {
+  expect broken_rule(state => {
+    add_checksum(edit state)
+    add_repair(edit state, "new", donor: "healthy")
+  }) == "a donor passes its map's checksums"
+}

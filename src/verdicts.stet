@@ -38,5 +38,5 @@ pub fn Verdicts.passes(self, state: State, id: Text, wanted: [Checksum]) -> Bool
   }
 
   bytes = state.bytes_of(id)
-  wanted.all(checksum => checksum.passes(bytes))
+  wanted.all(checksum => @known.get((id, checksum)) else checksum.passes(bytes))
 }
