@@ -72,3 +72,41 @@ pub fn Checksum.passes(self, bytes: [u8]) -> Bool { @stored_in(bytes) == @comput
 
 // One of a map's checksums.
 pub data Declared { id: Text, checksum: Checksum }
+
+// A checksum's block is its stretch and its stored bytes.
+pub spec fn Checksum.covers(self, at: Int) -> Bool {
+  @stretch.start <= at < @stretch.end or @at <= at < @at + @method.width
+}
+
+pub spec fn Checksum.is_sound_in(self, bytes: [u8]) -> Bool {
+  @passes(bytes)
+    and (any at in @stretch.start..@stretch.end { bytes.get(at) != 0x00 })
+    and (any at in @stretch.start..@stretch.end { bytes.get(at) != 0xff })
+}
+
+pub spec fn is_in_sound_block(listed: [Declared], bytes: [u8], at: Int) -> Bool {
+  any declared in listed {
+    declared.checksum.covers(at) and declared.checksum.is_sound_in(bytes)
+  }
+}
+
+// Erased memory can pass a checksum, and holds nothing worth keeping.
+fn is_erased(bytes: [u8]) -> Bool {
+  bytes.all(byte => byte == 0x00) or bytes.all(byte => byte == 0xff)
+}
+
+// Returns whether each of a dump's bytes is in a sound block.
+pub fn find_sound(listed: [Declared], bytes: [u8]) -> List<Bool> {
+  claim result.size == bytes.size
+  claim every at in 0..bytes.size { result[at] == is_in_sound_block(listed, bytes, at) }
+
+  var is_sound = List.filled(bytes.size, false)
+  for Declared { checksum, .. } in listed {
+    Span { start, end } = checksum.stretch
+    if not checksum.passes(bytes) or is_erased(bytes[start..end]) { continue }
+    for at in start..end { is_sound[at] = true }
+    for at in checksum.at..checksum.at + checksum.method.width { is_sound[at] = true }
+  }
+
+  is_sound
+}

@@ -952,6 +952,48 @@ fn SummedShop.new(senior: TestClient) -> SummedShop {
   }
 }
 
+fn expect_repair(client: TestClient, made: Reply, hex: Str, unjudged: Str, changed: Str) {
+  expect made.status() == 201 and file(client, made.text_at("id")) == from_hex(hex)
+  expect spans_at(made, "unjudged") == unjudged and spans_at(made, "changed") == changed
+}
+
+fn expect_half_sound_repair(client: TestClient, shop: SummedShop) {
+  made = repair(client, shop.damaged)
+  expect made.text_at("donor") == shop.healthy[2]
+  expect_repair(
+    client,
+    made,
+    "10 20 30 60 09 02 f8 03 01 7e",
+    unjudged: "5..6 8..9",
+    changed: "1..3 9..10",
+  )
+}
+
+test "a repair leaves a sound block alone, and lists what it would have changed" with scenarios {
+  with_server(() => {
+    owner = log_in("owner")
+    expect_half_sound_repair(owner, SummedShop(owner))
+    made = repair(owner, save_hex(owner, "damaged", "11 20 30 61 08 01 44 4d 00 00"))
+    expect_repair(
+      owner,
+      made,
+      "11 20 30 61 08 01 44 4d 00 7e",
+      unjudged: "0..1 3..4",
+      changed: "9..10",
+    )
+  })
+}
+
+test "an erased block is repaired, though it passes" with scenarios {
+  with_server(() => {
+    owner = log_in("owner")
+    _ = SummedShop(owner)
+    erased = each("00 00 00 00", "ff ff ff fd")
+    made = repair(owner, save_hex(owner, "damaged", "{erased} 08 01 44 4d 00 7e"))
+    expect_repair(owner, made, "10 20 30 60 08 01 44 4d 00 7e", unjudged: "", changed: "0..4")
+  })
+}
+
 test "a failing dump is neither evidence nor a donor, until its checksum is removed"
     with scenarios {
   with_server(() => {
@@ -960,7 +1002,7 @@ test "a failing dump is neither evidence nor a donor, until its checksum is remo
     expect_conflict(repair(owner, shop.damaged, shop.blank), "donor_not_healthy")
     twin = save_hex(owner, "healthy", half_sound)
     expect_evidence(owner, shop.healthy, failing: [shop.blank, twin])
-    expect repair(owner, shop.damaged).text_at("donor") == shop.healthy[2]
+    expect_half_sound_repair(owner, shop)
     expect owner.put("/dumps/{shop.blank}/withdrawal", `{}`).status() == 204
     expect_evidence(owner, shop.healthy, failing: [twin])
 

@@ -3,12 +3,45 @@ part proofs/repair
 
 import error
 import ./boards
-import ./byte_map
+import ./byte_map { Kind }
+import ./checksums
 import ./dump { Dump, Layout }
 import ./evidence { LearnedMap }
 import ./graft
 import ./state { Report, State }
 import ./verdicts { Verdicts }
+
+// These are the map's kinds, except that a byte of a sound block is unknown if the evidence alone
+// would have had it changed.
+pub spec fn spares_sound_blocks(kinds: [Kind], map: LearnedMap, own: [u8], donated: [u8]) -> Bool {
+  kinds.size == map.kinds.size and every at in 0..kinds.size {
+    is_spared = map.kinds[at] is :fixed
+      and own.get(at) != donated.get(at)
+      and checksums.is_in_sound_block(map.checksums, own, at)
+      and byte_map.last_word(map.corrections, at) != :fixed
+    kinds[at] == if is_spared { :unknown } else { map.kinds[at] }
+  }
+}
+
+fn spare_sound_blocks(map: LearnedMap, own: [u8], donated: [u8]) -> List<Kind> {
+  require own.size == map.kinds.size and donated.size == map.kinds.size
+  proved require every at in 0..map.kinds.size {
+    if byte_map.last_word(map.corrections, at) is some(kind) { map.kinds[at] == kind }
+  }
+
+  claim spares_sound_blocks(result, map, own, donated)
+
+  if map.checksums.is_empty() { return map.kinds }
+  is_sound = checksums.find_sound(map.checksums, own)
+  var kinds = List.filled_by(own.size, at => {
+    would_change = map.kinds[at] is :fixed and own[at] != donated[at]
+    if would_change and is_sound[at] { Kind.unknown } else { map.kinds[at] }
+  })
+
+  // A senior's word wins over a checksum too.
+  byte_map.correct(edit kinds, map.corrections)
+  kinds
+}
 
 // This file and report are right for the dumps, corrections and checksums that are in this state.
 pub spec fn is_repair(state: State, bytes: [u8], report: Report, map: LearnedMap) -> Bool {
@@ -19,7 +52,10 @@ pub spec fn is_repair(state: State, bytes: [u8], report: Report, map: LearnedMap
     and evidence.is_evidence(state, customer.layout(), report.donor)
     and state.contents.row(report.damaged) is some(own)
     and state.contents.row(report.donor) is some(donated)
-    and graft.is_graft(bytes, report.findings, map.kinds, own, donated)
+    and any kinds: List<Kind> {
+      spares_sound_blocks(kinds, map, own, donated)
+        and graft.is_graft(bytes, report.findings, kinds, own, donated)
+    }
 }
 
 // A repair that hasn't been saved yet. No other module can make one, or alter it on its way to
@@ -89,6 +125,14 @@ spec fn is_protected(state: State, layout: Layout, at: Int) -> Bool {
   }
 }
 
+spec fn is_vouched_for(state: State, layout: Layout, own: [u8], at: Int) -> Bool {
+  any id: Text {
+    state.checksums.row((layout, id)) is some(checksum)
+      and checksum.covers(at)
+      and checksum.is_sound_in(own)
+  }
+}
+
 pub fn draft(state: State, damaged: Str, wanted_donor: Text?) -> Draft {
   claim if succeeds {
     identical(result.read_from, state)
@@ -119,6 +163,17 @@ pub fn draft(state: State, damaged: Str, wanted_donor: Text?) -> Draft {
     }
   }
 
+  // A byte of a sound block is changed only by a saved correction that calls it fixed.
+  claim if succeeds
+      and state.dumps.row(damaged) is some(labels)
+      and state.contents.row(damaged) is some(own) {
+    every at in 0..own.size {
+      if result.bytes[at] != own[at] and is_vouched_for(state, labels.layout(), own, at) {
+        evidence.is_newest_word(:fixed, state, labels.layout(), at)
+      }
+    }
+  }
+
   customer = state.dumps.get(damaged) else fail error.not_found("there's no such dump")
   if customer.condition is not :damaged {
     fail error.conflict("only a damaged dump can be repaired", code: "not_damaged")
@@ -128,7 +183,8 @@ pub fn draft(state: State, damaged: Str, wanted_donor: Text?) -> Draft {
   donor = choose_donor(state, customer, wanted_donor, known)
   map = evidence.learn(state, customer.layout(), known)
   proof three_boards_are_apart(state, map.evidence, map.boards)
-  grafted = graft.graft(map.kinds, customer: state.bytes_of(damaged), donor: state.bytes_of(donor))
+  (own, donated) = (state.bytes_of(damaged), state.bytes_of(donor))
+  grafted = graft.graft(spare_sound_blocks(map, own, donated), customer: own, donor: donated)
   report = Report { damaged, donor, boards: map.boards, findings: grafted.findings }
   sha256 = dump.checksum(grafted.bytes)
   Draft { bytes: grafted.bytes, report, sha256, map, known, read_from: proof_only(state) }
