@@ -73,6 +73,29 @@ pub fn Checksum.passes(self, bytes: [u8]) -> Bool { @stored_in(bytes) == @comput
 // One of a map's checksums.
 pub data Declared { id: Text, checksum: Checksum }
 
+// What one of a map's checksums makes of a file.
+pub data Reading { declared: Declared, stored: Int, computed: Int }
+
+pub fn Reading.passes(self) -> Bool { @stored == @computed }
+
+pub spec fn are_readings(readings: [Reading], listed: [Declared], bytes: [u8]) -> Bool {
+  readings.size == listed.size and every i in 0..listed.size {
+    readings[i].declared == listed[i]
+      and readings[i].stored == listed[i].checksum.stored_in(bytes)
+      and readings[i].computed == listed[i].checksum.computed_from(bytes)
+  }
+}
+
+pub fn read_all(listed: [Declared], bytes: [u8]) -> List<Reading> {
+  claim are_readings(result, listed, bytes)
+
+  listed.map(declared => Reading {
+    declared,
+    stored: declared.checksum.stored_in(bytes),
+    computed: declared.checksum.computed_from(bytes),
+  })
+}
+
 // A checksum's block is its stretch and its stored bytes.
 pub spec fn Checksum.covers(self, at: Int) -> Bool {
   @stretch.start <= at < @stretch.end or @at <= at < @at + @method.width

@@ -1,6 +1,6 @@
 // These tests run the real server on a simulated network, disk and clock.
 import codec
-import json
+import json { Json }
 import tasks
 import server/access_test { Customer }
 import server/request_search
@@ -315,6 +315,7 @@ test "a repair keeps the customer's own bytes, and takes the rest from the donor
     expect spans_at(made, "unit") == "2..4 6..7"
     expect spans_at(made, "changed") == "0..2 5..6"
     expect spans_at(made, "unjudged") == ""
+    expect made.json_at("checksums") == "[]"
 
     power_loss()
     start([])
@@ -957,9 +958,17 @@ fn expect_repair(client: TestClient, made: Reply, hex: Str, unjudged: Str, chang
   expect spans_at(made, "unjudged") == unjudged and spans_at(made, "changed") == changed
 }
 
+data ShownReading is Json { id: Text, stored: Int, computed: Int, passes: Bool }
+
+fn readings_in(report: Reply) -> List<(Text, Int, Int, Bool)> {
+  readings = json.decode<List<ShownReading>>(report.json_at("checksums"))
+  readings.map(it => (it.id, it.stored, it.computed, it.passes))
+}
+
 fn expect_half_sound_repair(client: TestClient, shop: SummedShop) {
   made = repair(client, shop.damaged)
   expect made.text_at("donor") == shop.healthy[2]
+  expect readings_in(made) == [(shop.first, 96, 96, true), (shop.second, 259, 259, true)]
   expect_repair(
     client,
     made,
@@ -1063,6 +1072,81 @@ test "a checksum is judged by every dump that was saved before it" with scenario
       expect declared.text_at("id") < saved.text_at("id")
     } else {
       expect_conflict(declared, "checksum_disagrees")
+    }
+  })
+}
+
+fn repair_anyway(client: TestClient, damaged: Str, is_allowed: Bool = true) -> Reply {
+  body = json.object().put("damaged", damaged).put("allow_bad_checksum", is_allowed)
+  client.post("/repairs", body.finish())
+}
+
+fn expect_bad_checksum(reply: Reply, id: Str) {
+  expect_conflict(reply, "bad_checksum")
+  expect reply.text_at("message").contains(id)
+}
+
+test "a file that fails a checksum is saved only on request, and its report stays" with scenarios {
+  with_server(() => {
+    (ann, sam) = (hire("ann"), hire("sam", "senior"))
+    shop = SummedShop(sam)
+    damaged = save_hex(ann, "damaged", "10 20 ff ff ff 01 55 5e 00 7e")
+    expect_bad_checksum(repair(ann, damaged), shop.second)
+    expect_bad_checksum(repair_anyway(ann, damaged, is_allowed: false), shop.second)
+    expect ids_in(ann.get("/dumps?condition=repaired")) == []
+
+    made = repair_anyway(ann, damaged)
+    expect_repair(ann, made, "10 20 30 60 ff 01 55 5e 00 7e", unjudged: "", changed: "2..4")
+    expect readings_in(made) == [(shop.first, 96, 96, true), (shop.second, 94, 341, false)]
+    expect made.json_at("checksums.1")
+      .contains(`"method":"sum16","start":4,"end":7,"at":7,"order":"little"`)
+
+    reports = [made, repair(ann, shop.damaged)]
+    expect sam.delete("/maps/wm-7/10/checksums/{shop.first}").status() == 204
+    power_loss()
+    start([])
+    for report in reports {
+      expect ann.get("/repairs/{report.text_at("id")}").body == report.body
+    }
+  })
+}
+
+test "a correction wins over a sound block, and nothing is recalculated" with scenarios {
+  with_server(() => {
+    owner = log_in("owner")
+    shop = SummedShop(owner)
+    correction = correct(owner, 5, 6, "fixed", "wm-7/10").text_at("id")
+    expect_bad_checksum(repair(owner, shop.damaged), shop.second)
+    made = repair_anyway(owner, shop.damaged)
+    expect_repair(
+      owner,
+      made,
+      "10 20 30 60 09 01 f8 03 01 7e",
+      unjudged: "8..9",
+      changed: "1..3 5..6 9..10",
+    )
+    expect readings_in(made)[1] == (shop.second, 259, 258, false)
+
+    expect owner.delete("/maps/wm-7/10/corrections/{correction}").status() == 204
+    expect_half_sound_repair(owner, shop)
+  })
+}
+
+test "a repair never misses a checksum that was saved before it" with scenarios {
+  with_server(() => {
+    (ann, sam) = (hire("ann"), hire("sam", "senior"))
+    for hex in summed_boards { _ = save_hex(ann, "healthy", hex) }
+    damaged = save_hex(ann, "damaged", blank)
+    replies = simulate(only: [], () => tasks.map_index(2, task => {
+      if task == 0 { repair(ann, damaged) } else { declare_second(sam) }
+    }))
+
+    (made, checksum) = (replies[0], replies[1].text_at("id"))
+    if made.status() == 201 {
+      expect made.text_at("id") < checksum and readings_in(made) == []
+    } else {
+      expect made.status() == 409 and made.text_at("error") is "map_changed" | "bad_checksum"
+      expect ids_in(ann.get("/dumps?condition=repaired")) == []
     }
   })
 }

@@ -39,7 +39,7 @@ fn correction_view(id: Str, saved: SavedCorrection) -> CorrectionView {
   CorrectionView { id, start: span.start, end: span.end, kind, reason, saved_by, saved_at }
 }
 
-data ChecksumView is Json {
+pub data ChecksumView is Json {
   id: Text,
   method: Method,
   start: Int,
@@ -48,7 +48,7 @@ data ChecksumView is Json {
   order: ByteOrder,
 }
 
-fn checksum_view(declared: Declared) -> ChecksumView {
+pub fn checksum_view(declared: Declared) -> ChecksumView {
   Declared { id, checksum: Checksum { method, stretch, at, order } } = declared
   ChecksumView { id, method, start: stretch.start, end: stretch.end, at, order }
 }

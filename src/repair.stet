@@ -49,6 +49,7 @@ pub spec fn is_repair(state: State, bytes: [u8], report: Report, map: LearnedMap
     and customer.condition is :damaged
     and map.is_learned_from(state, customer.layout())
     and report.boards == map.boards
+    and checksums.are_readings(report.checksums, map.checksums, bytes)
     and evidence.is_evidence(state, customer.layout(), report.donor)
     and state.contents.row(report.damaged) is some(own)
     and state.contents.row(report.donor) is some(donated)
@@ -185,14 +186,28 @@ pub fn draft(state: State, damaged: Str, wanted_donor: Text?) -> Draft {
   proof three_boards_are_apart(state, map.evidence, map.boards)
   (own, donated) = (state.bytes_of(damaged), state.bytes_of(donor))
   grafted = graft.graft(spare_sound_blocks(map, own, donated), customer: own, donor: donated)
-  report = Report { damaged, donor, boards: map.boards, findings: grafted.findings }
+  report = Report {
+    damaged,
+    donor,
+    boards: map.boards,
+    findings: grafted.findings,
+    checksums: checksums.read_all(map.checksums, grafted.bytes),
+  }
+
   sha256 = dump.checksum(grafted.bytes)
   Draft { bytes: grafted.bytes, report, sha256, map, known, read_from: proof_only(state) }
 }
 
 // Saves a draft's file as a repaired dump, and its report under the same id. The evidence is
 // checked here, inside the change, where no upload or reinstatement can come between.
-pub fn save(edit state: State, id: Str, made: Draft, saved_by: Str, saved_at: Moment) {
+pub fn save(
+  edit state: State,
+  id: Str,
+  made: Draft,
+  saved_by: Str,
+  saved_at: Moment,
+  allow_bad_checksum: Bool = false,
+) {
   claim if succeeds {
     state.contents.row(id) == made.bytes and state.reports.row(id) == made.report
   }
@@ -211,6 +226,19 @@ pub fn save(edit state: State, id: Str, made: Draft, saved_by: Str, saved_at: Mo
     is_repair(old state, made.bytes, made.report, made.map)
   }
 
+  // The harm: a file that its board will reject is saved only on request, and with a warning.
+  claim if succeeds
+      and (old state).keeps_dumps_of(made.read_from)
+      and state.dumps.row(id) is some(repaired) {
+    every key: Text {
+      if state.checksums.row((repaired.layout(), key)) is some(checksum)
+          and not checksum.passes(made.bytes) {
+        allow_bad_checksum
+          and any shown in made.report.checksums { shown.declared.id == key and not shown.passes() }
+      }
+    }
+  }
+
   customer = state.labels_of(made.report.damaged)
   if not made.map.is_current(state, customer.layout(), made.known) {
     fail error.conflict("the map changed meanwhile, so ask again", code: "map_changed")
@@ -222,6 +250,17 @@ pub fn save(edit state: State, id: Str, made: Draft, saved_by: Str, saved_at: Mo
     fail error.conflict(
       error.any_text("healthy dump {twin} has the same bytes, and a senior can withdraw it"),
       code: "still_evidence",
+    )
+  }
+
+  if not allow_bad_checksum
+      and made.report.checksums.first_where(reading => not reading.passes()) is some(failed) {
+    // The store made this id too.
+    fail error.conflict(
+      error.any_text(
+        "the file fails checksum {failed.declared.id}, and allow_bad_checksum saves it anyway"
+      ),
+      code: "bad_checksum",
     )
   }
 

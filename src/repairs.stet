@@ -1,10 +1,13 @@
 // The routes that make a repair and show its report.
 import error
+import format
 import json { Json }
 import server/http { Created, Reply, Request, Response, SignedIn }
 import server/verbs { Verbs }
 import ./accounts
+import ./checksums { Reading }
 import ./graft { Findings }
+import ./maps { ChecksumView }
 import ./repair
 import ./spans { Span }
 import ./state { database, Report }
@@ -12,6 +15,22 @@ import ./state { database, Report }
 pub fn add_routes(edit router: http.Router<Text>) {
   router.write("POST /repairs", create)
   router.read("GET /repairs/:id", show)
+}
+
+data ReadingView is Json {
+  declared: format.Flat<ChecksumView>,
+  stored: Int,
+  computed: Int,
+  passes: Bool,
+}
+
+fn reading_view(reading: Reading) -> ReadingView {
+  ReadingView {
+    declared: format.Flat(maps.checksum_view(reading.declared)),
+    stored: reading.stored,
+    computed: reading.computed,
+    passes: reading.passes(),
+  }
 }
 
 data RepairView is Json {
@@ -23,6 +42,7 @@ data RepairView is Json {
   unit: List<Span>,
   unjudged: List<Span>,
   changed: List<Span>,
+  checksums: List<ReadingView>,
 }
 
 fn view(id: Str, report: Report) -> RepairView {
@@ -31,20 +51,33 @@ fn view(id: Str, report: Report) -> RepairView {
     and result.unjudged == report.findings.unjudged
     and result.changed == report.findings.changed
 
-  Report { damaged, donor, boards, findings: Findings { unit, unjudged, changed } } = report
-  RepairView { id, file: "/dumps/{id}/file", damaged, donor, boards, unit, unjudged, changed }
+  Report { damaged, donor, boards, findings: Findings { unit, unjudged, changed }, checksums } =
+    report
+  RepairView {
+    id,
+    file: "/dumps/{id}/file",
+    damaged,
+    donor,
+    boards,
+    unit,
+    unjudged,
+    changed,
+    checksums: checksums.map(reading_view),
+  }
 }
 
-data NewRepair is Json { damaged: Text, donor: Text? }
+data NewRepair is Json { damaged: Text, donor: Text?, allow_bad_checksum: Bool = false }
 
 fn create(caller: SignedIn<Text>, request: Request, new: NewRepair) -> Response {
   // What's saved is the repair that was asked for, and the reply is made from what was saved.
-  claim before repair.save(_, _, made, _, _) {
-    made.report.damaged == new.damaged and (new.donor is none or new.donor == made.report.donor)
+  claim before repair.save(_, _, made, _, _, is_allowed) {
+    made.report.damaged == new.damaged
+      and (new.donor is none or new.donor == made.report.donor)
+      and is_allowed == new.allow_bad_checksum
   }
 
   claim before view(shown, report) {
-    any repair.save(_, saved, made, _, _) returned _ { saved == shown and made.report == report }
+    any repair.save(_, saved, made, _, _, _) returned _ { saved == shown and made.report == report }
   }
 
   // Learning a map reads all of its evidence, so it's done before the change, which others wait
@@ -59,7 +92,7 @@ fn create(caller: SignedIn<Text>, request: Request, new: NewRepair) -> Response 
 
   database.write(request, caller, (state, tx) => {
     id = tx.new_id()
-    repair.save(edit state, id, draft, accounts.name_of_caller(tx), tx.now)
+    repair.save(edit state, id, draft, accounts.name_of_caller(tx), tx.now, new.allow_bad_checksum)
     Created(view(id, draft.report)).respond()
   })
 }

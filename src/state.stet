@@ -2,7 +2,7 @@
 import server/saved_state { Tx }
 import server/store
 import ./byte_map { Correction }
-import ./checksums { Checksum, Declared }
+import ./checksums { Checksum, Declared, Reading, read_all }
 import ./dump { Dump, Layout }
 import ./graft { Findings }
 import ./roles { Role }
@@ -32,9 +32,15 @@ pub DumpIndexes is store.Indexes<Text, Dump> {
   }
 }
 
-// How a repair file was made: the ids of its two dumps, and how many boards its map was learned
-// from.
-pub data Report { damaged: Text, donor: Text, boards: Int, findings: Findings }
+// How a repair file was made: the ids of its two dumps, how many boards its map was learned from,
+// and what that map's checksums made of it.
+pub data Report {
+  damaged: Text,
+  donor: Text,
+  boards: Int,
+  findings: Findings,
+  checksums: List<Reading> = [],
+}
 
 // A senior's reason for a decision, for whoever reads it later.
 pub type Reason = Text where it.size <= 2_000
@@ -268,6 +274,15 @@ pub State is saved_state.Stored {
       "a repair file keeps what its report says, and is otherwise the donor's",
       files_match,
     )
+
+    readings_match = reports.all_changes(before.reports, (id, _, new) => {
+      report = new else return true
+      labels = dumps.get(id) else return false
+      file = contents.get(id) else return false
+      report.checksums == read_all(after.checksums_for(labels.layout()), file)
+    })
+
+    tx.guard_rule("a report shows what each checksum makes of its file", readings_match)
 
     is_senior = tx.role >= Role.senior.rank
     seniors_correct = corrections.all_changes(before.corrections, (_, _, _) => is_senior)

@@ -192,3 +192,11 @@ test "a donor passes its map's checksums" {
     add_repair(edit state, "new", donor: "healthy")
   }) == "a donor passes its map's checksums"
 }
+
+test "a report shows what each checksum makes of its file" {
+  expect broken_rule(state => {
+    add_checksum(edit state)
+    state.add_dump("passing", sample(:healthy), [1, 1])
+    add_repair(edit state, "new", donor: "passing")
+  }) == "a report shows what each checksum makes of its file"
+}
