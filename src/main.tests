@@ -6,7 +6,7 @@ import server/access_test { Customer }
 import server/request_search
 import server/scenarios { Reply, TestClient, anonymous, as_user, power_loss, start }
 import ./dump { Condition }
-import ./plain { Mark, Read, Serial }
+import ./plain { Check, Mark, Read, Serial }
 import ./spans { Span }
 
 fn with_server(scene: fn()) {
@@ -1162,13 +1162,25 @@ data PlainDump {
 }
 
 data PlainMark { id: Text, appliance: Appliance, mark: Mark }
+data PlainCheck { id: Text, appliance: Appliance, rule: Check }
 
 // What the server should hold. Each method that takes a client makes a call and checks its reply.
-data PlainShop { dumps: List<PlainDump> = [], marks: List<PlainMark> = [] }
+data PlainShop {
+  dumps: List<PlainDump> = [],
+  marks: List<PlainMark> = [],
+  checks: List<PlainCheck> = [],
+}
+
+fn PlainShop.rules(self, appliance: Appliance) -> List<Check> {
+  @checks.filter(it => it.appliance == appliance).map(it => it.rule)
+}
 
 fn PlainShop.evidence(self, appliance: Appliance) -> List<PlainDump> {
   @dumps.filter(
-    it => it.appliance == appliance and it.condition is :healthy and not it.is_withdrawn
+    it => it.appliance == appliance
+      and it.condition is :healthy
+      and not it.is_withdrawn
+      and it.read.passes_all(@rules(appliance))
   )
 }
 
@@ -1213,33 +1225,62 @@ fn PlainShop.correct(edit self, client: TestClient, appliance: Appliance, mark: 
   }
 }
 
+fn PlainShop.declare(edit self, client: TestClient, appliance: Appliance, rule: Check) {
+  map = "{appliance.name}/4"
+  reply = declare(client, rule.method.name, rule.start, rule.end, rule.at, rule.order.name, map)
+  healthy = @evidence(appliance)
+  if healthy.is_empty() {
+    expect reply.status() == 404
+  } else if healthy.count(it => it.read.passes_all([rule])) > healthy.size / 2 {
+    @checks.push(PlainCheck { id: reply.text_at("id"), appliance, rule })
+  } else {
+    expect_conflict(reply, "checksum_disagrees")
+  }
+}
+
 fn is_listed(reply: Reply, field: Str, at: Int) -> Bool {
   json.decode<List<Span>>(reply.json_at(field)).any(span => span.start <= at < span.end)
 }
 
 fn PlainShop.repair(edit self, client: TestClient, appliance: Appliance, customer: Read) {
   @upload(client, appliance, customer, :damaged)
-  reply = repair(client, @dumps[@dumps.size - 1].id)
+  damaged = @dumps[@dumps.size - 1].id
+  var reply = repair(client, damaged)
   healthy = @evidence(appliance).map(it => it.read)
   donor = healthy.last() else return expect_conflict(reply, "no_donor")
   if @evidence(appliance).last_where(it => it.read.bits == customer.bits) is some(twin) {
     return expect_still_evidence(reply, twin.id)
   }
 
-  expect reply.int_at("boards") == plain.boards_among(healthy)
-
   marks = @marks.filter(it => it.appliance == appliance).map(it => it.mark)
+  own = plain.bytes_for(customer.bits)
+  kinds = List.filled_by(
+    plain.length,
+    at => plain.kind_in_repair(healthy, marks, @rules(appliance), own, at),
+  )
   var read = customer
-  for at in 0..plain.length {
-    kind = plain.expected_kind(healthy, marks, at)
+  for at, kind in kinds {
     if kind is :fixed { read.bits[at] = donor.bits[at] }
+  }
+
+  (bytes, checks) = (plain.bytes_for(read.bits), @checks.filter(it => it.appliance == appliance))
+  if checks.first_where(it => not it.rule.passes(bytes)) is some(oldest) {
+    expect_bad_checksum(reply, oldest.id)
+    reply = repair_anyway(client, damaged)
+  }
+
+  expect reply.int_at("boards") == plain.boards_among(healthy)
+  expect readings_in(reply) == checks.map(
+    it => (it.id, it.rule.stored(bytes), it.rule.computed(bytes), it.rule.passes(bytes))
+  )
+  for at, kind in kinds {
     expect is_listed(reply, "unit", at) == (kind is :unit)
     expect is_listed(reply, "unjudged", at) == (kind is :unknown)
     expect is_listed(reply, "changed", at) == (read.bits[at] != customer.bits[at])
   }
 
   id = reply.text_at("id")
-  expect client.get(reply.text_at("file")).bytes() == plain.bytes_for(read.bits)
+  expect client.get(reply.text_at("file")).bytes() == bytes
   expect client.get("/repairs/{id}").body == reply.body
   @dumps.push(PlainDump { id, appliance, read, condition: :repaired })
 }
@@ -1250,7 +1291,7 @@ fn PlainShop.repair_copy(edit self, client: TestClient, pick: u8, serial: Serial
   @repair(client, copied.appliance, Read { ..copied.read, serial })
 }
 
-// A number picks one of the dumps or corrections so far.
+// A number picks one of the dumps, corrections or checksums so far.
 type Action =
   | upload(Appliance, Read, Condition)
   | upload_as_healthy(u8)
@@ -1258,6 +1299,8 @@ type Action =
   | withdraw_or_reinstate(u8)
   | correct(Appliance, Mark)
   | remove_correction(u8)
+  | declare(Appliance, Check)
+  | remove_checksum(u8)
   | repair(Appliance, Read)
   | repair_copy(u8, Serial?)
   | lose_power
@@ -1279,6 +1322,11 @@ fn PlainShop.act(edit self, client: TestClient, action: Action) {
       gone = @marks.remove(Int(pick) % @marks.size)
       expect client.delete("/maps/{gone.appliance.name}/4/corrections/{gone.id}").status() == 204
     }
+    :declare(appliance, rule) => @declare(client, appliance, rule)
+    :remove_checksum(pick) => if not @checks.is_empty() {
+      gone = @checks.remove(Int(pick) % @checks.size)
+      expect client.delete("/maps/{gone.appliance.name}/4/checksums/{gone.id}").status() == 204
+    }
     :repair(appliance, customer) => @repair(client, appliance, customer)
     :repair_copy(pick, serial) => @repair_copy(client, pick, serial)
     :lose_power => {
@@ -1289,10 +1337,12 @@ fn PlainShop.act(edit self, client: TestClient, action: Action) {
 }
 
 type Stock = List<Read> where it.size <= 5
+type Checks = List<Check> where it.size <= 3
 type Actions = List<Action> where it.size <= 16
 
 test "the server saves and sends what a plain model does" (
   stock: Stock,
+  checks: Checks,
   actions: Actions,
   last: Read,
 ) with scenarios {
@@ -1300,6 +1350,7 @@ test "the server saves and sends what a plain model does" (
     owner = log_in("owner")
     var shop = PlainShop {}
     for read in stock { shop.upload(owner, :washer, read, :healthy) }
+    for rule in checks { shop.declare(owner, :washer, rule) }
     for action in actions { shop.act(owner, action) }
     for appliance in Appliance.all { shop.repair(owner, appliance, last) }
     expect ids_in(owner.get("/dumps")) == shop.dumps.map(it => it.id).reversed()

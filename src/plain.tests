@@ -1,6 +1,6 @@
 // A plain model of a map, which works out each byte by itself from the spec's words.
 import ./byte_map { Kind }
-import ./checksums { Method }
+import ./checksums { ByteOrder, Method }
 import ./spans { Span }
 
 pub const length = 4
@@ -84,4 +84,45 @@ pub fn value_of(method: Method, bytes: [u8]) -> Int {
   }
 
   value
+}
+
+// These overlap in various ways, and dumps of zeros and ones often pass them.
+pub table Check | method: Method | start: Size | end: Size | at: Size | order: ByteOrder {
+  first_pair    | :sum8          | 0           | 1         | 1        | :big
+  last_pair     | :sum8          | 3           | 4         | 2        | :little
+  first_three   | :xor8          | 0           | 2         | 2        | :big
+  whole         | :xor8          | 1           | 4         | 0        | :big
+  big_sum       | :sum16         | 0           | 2         | 2        | :big
+  little_sum    | :sum16         | 2           | 4         | 0        | :little
+}
+
+fn Check.stored_at(self) -> List<Int> {
+  if @method is not :sum16 { return [@at] }
+  if @order is :big { [@at, @at + 1] } else { [@at + 1, @at] }
+}
+
+pub fn Check.stored(self, bytes: [u8]) -> Int {
+  [high, low] = @stored_at() else return bytes[@at]
+  256 * Int(bytes[high]) + bytes[low]
+}
+
+pub fn Check.computed(self, bytes: [u8]) -> Int { value_of(@method, bytes[@start..@end]) }
+
+pub fn Check.passes(self, bytes: [u8]) -> Bool { @stored(bytes) == @computed(bytes) }
+
+pub fn Read.passes_all(self, checks: [Check]) -> Bool {
+  checks.all(it => it.passes(bytes_for(@bits)))
+}
+
+// What a repair of this dump takes a byte to be. Its donor is the last of the healthy ones.
+pub fn kind_in_repair(healthy: [Read], marks: [Mark], checks: [Check], own: [u8], at: Int) -> Kind {
+  kind = expected_kind(healthy, marks, at)
+  is_marked = marks.any(mark => mark.span().start <= at < mark.span().end)
+  would_change = kind is :fixed and bytes_for(healthy[healthy.size - 1].bits)[at] != own[at]
+  is_sound = checks.any(it => {
+    is_erased = Set.of(own[it.start..it.end]).keys() is [0x00] | [0xff]
+    (it.start <= at < it.end or it.stored_at().has(at)) and it.passes(own) and not is_erased
+  })
+
+  if would_change and is_sound and not is_marked { :unknown } else { kind }
 }

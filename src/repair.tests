@@ -1,11 +1,17 @@
 import ./byte_map { Correction }
 import ./checksums { Checksum }
 import ./dump { Condition }
-import ./plain { Mark, Read, Serial, boards_among, bytes_for, expected_kind, length }
+import ./plain {
+  Check, Mark, Read, Serial, boards_among, bytes_for, expected_kind, kind_in_repair, length,
+}
 import ./spans { Span }
 import ./state { SavedCorrection, Withdrawal }
 
 data Upload { read: Read, condition: Condition, is_other_model: Bool, is_withdrawn: Bool }
+
+fn healthy_upload(read: Read) -> Upload {
+  Upload { read, condition: :healthy, is_other_model: false, is_withdrawn: false }
+}
 
 // These maps' corrections are stored right next to those of the customer's, which is "M" and 4.
 table Neighbor | model: Str | length: dump.Length {
@@ -64,12 +70,7 @@ test "a repair matches a plain model" (
   customer: [u8; 4],
 ) {
   // Few of `others` are evidence, so `reads` adds some that are.
-  uploads = reads.map(read => Upload {
-    read,
-    condition: :healthy,
-    is_other_model: false,
-    is_withdrawn: false,
-  }) + others
+  uploads = reads.map(healthy_upload) + others
 
   healthy = uploads
     .filter(
@@ -102,10 +103,37 @@ test "a repair matches a plain model" (
   }
 }
 
-// It passes if a dump's last two bytes are the same.
-fn add_checksum(edit state: State, model: dump.Label, id: Str) {
-  checksum = Checksum { method: :sum8, stretch: Span { start: 2, end: 3 }, at: 3, order: :big }
+fn add_checksum(edit state: State, model: dump.Label, id: Str, added: Check = :last_pair) {
+  stretch = Span { start: added.start, end: added.end }
+  checksum = Checksum { method: added.method, stretch, at: added.at, order: added.order }
   state.checksums.insert((Layout { model, length }, id), checksum)
+}
+
+// Random dumps would seldom give three boards that pass and agree, so this tries every customer
+// against all the reads that agree at one offset.
+test "a repair under two checksums matches the plain model" {
+  (checks, agreed) = ([each(Check.all), each(Check.all)], each(0..length))
+  marks: List<Mark> = if each(true, false) {
+    [Mark { first: 1, last: 2, kind: :fixed }]
+  } else {
+    []
+  }
+
+  all_bits = List.filled_by(16, n => [n % 2 == 1, n / 2 % 2 == 1, n / 4 % 2 == 1, n >= 8])
+  reads = all_bits.filter(bits => not bits[agreed]).map(bits => Read { bits, serial: none })
+  healthy = reads.filter(read => read.passes_all(checks))
+  donor = bytes_for(healthy[healthy.size - 1].bits)
+  for own in all_bits.map(bytes_for) {
+    var state = shop_with(reads.map(healthy_upload), marks, own)
+    for number, added in checks { add_checksum(edit state, "M", "{number}", added) }
+
+    made = draft(state, "customer", none)
+    for at in 0..length {
+      kind = kind_in_repair(healthy, marks, checks, own, at)
+      expect made.bytes[at] == if kind is :fixed { donor[at] } else { own[at] }
+      expect is_listed(made.report.findings.unjudged, at) == (kind is :unknown)
+    }
+  }
 }
 
 table Meanwhile        | changes_map: Bool {
