@@ -1,12 +1,14 @@
 #!/usr/bin/env python3
-# Runs the built server on the longest dumps, with as many stretches and corrections as a map can
-# have. It's given the program's path in PROGRAM, and a free port in PORT and URL.
+# Runs the built server on the longest dumps, with as many stretches, corrections and checksums as a
+# map can have. It's given the program's path in PROGRAM, and a free port in PORT and URL.
+import binascii
 import json
 import os
 import subprocess
 import time
 import urllib.error
 import urllib.request
+from concurrent.futures import ThreadPoolExecutor
 
 LENGTH = 1 << 20
 BOARDS = int(os.environ.get("BOARDS", 40))
@@ -42,13 +44,43 @@ def timed(path, body=None, expected=200):
     return json.loads(contents)
 
 
-def upload(condition, contents):
-    return json.loads(call(f"/dumps?model=big&condition={condition}", contents, 201))["id"]
+def upload(condition, contents, model="big"):
+    return json.loads(call(f"/dumps?model={model}&condition={condition}", contents, 201))["id"]
 
 
 # Every even byte is fixed, and every odd one belongs to the unit.
 def board(number, fixed=b"F"):
     return (fixed + bytes([number % 256])) * (LENGTH // 2 - 1) + fixed + bytes([number // 256])
+
+
+# A sealed dump ends in 32 checksums, each of nearly all that comes before them.
+END = LENGTH - 4 * 32
+CHECKSUMS = [{"method": "crc32", "start": n, "end": END, "at": END + 4 * n} for n in range(32)]
+
+
+def sealed(contents):
+    body = contents[-END:]
+    return body + b"".join(binascii.crc32(body[n:]).to_bytes(4, "big") for n in range(32))
+
+
+def try_most_checksums():
+    path = f"/maps/sealed/{LENGTH}"
+    for number in range(BOARDS):
+        upload("healthy", sealed(board(number)), "sealed")
+    blank = upload("healthy", b"\xff" * LENGTH, "sealed")
+    with ThreadPoolExecutor(2) as pool:
+        list(pool.map(lambda checksum: call(f"{path}/checksums", checksum, 201), CHECKSUMS[1:]))
+    timed(f"{path}/checksums", CHECKSUMS[0], 201)
+    timed(f"{path}/corrections", {"start": 1, "end": 2, "kind": "unit"}, 201)
+    learned = timed(path)
+    assert learned["boards"] == BOARDS and learned["failing"] == [blank]
+
+    sound = sealed(board(50_000, fixed=b"?"))
+    repair = timed("/repairs", {"damaged": upload("damaged", sound, "sealed")}, 201)
+    assert call(repair["file"]) == sound and len(repair["unjudged"]) >= END // 2 - 1
+    assert [checksum["passes"] for checksum in repair["checksums"]] == [True] * 32
+    refusal = timed("/repairs", {"damaged": upload("damaged", board(50_000), "sealed")}, 409)
+    assert learned["checksums"][0]["id"] in refusal["message"]
 
 
 server = start()
@@ -86,6 +118,7 @@ try:
     refusal = timed("/repairs", {"damaged": upload("damaged", board(55_000))}, 409)
     assert refusal["error"] == "still_evidence" and twin in refusal["message"]
 
+    try_most_checksums()
     server.terminate()
     assert server.wait(30) == 0
 finally:
