@@ -16,9 +16,7 @@ pub spec fn is_candidate(state: State, layout: Layout, id: Text) -> Bool {
 }
 
 pub spec fn is_evidence(state: State, layout: Layout, id: Text) -> Bool {
-  is_candidate(state, layout, id) and every key: Text {
-    if state.checksums.row((layout, key)) is some(checksum) { state.dump_passes(id, checksum) }
-  }
+  is_candidate(state, layout, id) and state.accepts(layout, id)
 }
 
 pub spec fn byte_at(state: State, id: Text, at: Int) -> u8? {
@@ -47,11 +45,23 @@ fn candidates_for(state: State, layout: Layout) -> List<Text> {
     .filter(id => not state.withdrawals.has(id))
 }
 
+fn checksums_to_pass(state: State, layout: Layout) -> List<Checksum> {
+  claim every id: Text {
+    verdicts.all_pass(state, id, result) == state.accepts(layout, id)
+  }
+
+  listed = state.checksums_for(layout)
+  wanted = listed.map(declared => declared.checksum)
+  prove every declared in listed { wanted.has(declared.checksum) }
+  prove every i in 0..wanted.size { state.checksums.row((layout, listed[i].id)) == wanted[i] }
+  wanted
+}
+
 // Tries a map's checksums, and any that are proposed, on each dump that could be its evidence.
 pub fn try_checksums(state: State, layout: Layout, proposed: [Checksum] = []) -> Verdicts {
   claim identical(result.read_from, state)
 
-  wanted = state.checksums_for(layout).map(declared => declared.checksum) + proposed
+  wanted = checksums_to_pass(state, layout) + proposed
   Verdicts.on(state, candidates_for(state, layout), wanted)
 }
 
@@ -62,8 +72,8 @@ pub fn ids_for(state: State, layout: Layout, known: Verdicts) -> List<Text> {
     every id: Text { result.has(id) == is_evidence(state, layout, id) }
   }
 
-  wanted = state.checksums_for(layout).map(declared => declared.checksum)
-  candidates_for(state, layout).filter(id => known.passes(state, id, wanted))
+  wanted = checksums_to_pass(state, layout)
+  known.passing(state, candidates_for(state, layout), wanted)
 }
 
 // Returns the ids of the dumps that only a checksum keeps out of the evidence, oldest first.
@@ -165,6 +175,12 @@ pub data LearnedMap {
   kinds: List<Kind>,
 }
 
+pub spec fn LearnedMap.is_corrected(self) -> Bool {
+  every at in 0..@kinds.size {
+    if byte_map.last_word(@corrections, at) is some(kind) { @kinds[at] == kind }
+  }
+}
+
 pub spec fn LearnedMap.is_learned_from(self, state: State, layout: Layout) -> Bool {
   @kinds.size == layout.length
     and state.has_checksums(layout, @checksums)
@@ -209,13 +225,10 @@ pub fn learn(state: State, layout: Layout, known: Verdicts) -> LearnedMap {
 
 // Returns whether nothing that this map came from has changed.
 pub fn LearnedMap.is_current(self, state: State, layout: Layout, known: Verdicts) -> Bool {
-  claim every earlier: State {
-    if result
-        and @is_learned_from(earlier, layout)
-        and state.keeps_dumps_of(earlier)
-        and state.keeps_dumps_of(known.read_from) {
-      @is_learned_from(state, layout)
-    }
+  claim if result
+      and @is_learned_from(known.read_from, layout)
+      and state.keeps_dumps_of(known.read_from) {
+    @is_learned_from(state, layout)
   }
 
   // The checksums come first, since every dump would have to be read for a new one.

@@ -156,6 +156,15 @@ fn NewChecksum.fitted_to(self, length: Length) -> Checksum? {
   if checksum.fits(length) { checksum } else { none }
 }
 
+fn checksum_in(new: NewChecksum, layout: Layout) -> Checksum {
+  claim if succeeds { result.fits(layout.length) }
+
+  new.fitted_to(layout.length) else fail error.bad_request(
+    "the stretch needs start < end <= length, and the stored bytes have to fit outside it",
+    code: "bad_stretch",
+  )
+}
+
 fn add_checksum(
   caller: Staff<Text>,
   request: Request,
@@ -164,21 +173,18 @@ fn add_checksum(
   new: NewChecksum,
 ) -> Response {
   layout = layout_in(model, length)
-  checksum = new.fitted_to(length) else fail error.bad_request(
-    "the stretch needs start < end <= length, and the stored bytes have to fit outside it",
-    code: "bad_stretch",
-  )
-
-  known = database.read(request, state => evidence.try_checksums(state, layout, [checksum]))
-
+  known = database.read(request, state => evidence.try_checksums(state, layout, [
+    checksum_in(new, layout),
+  ]))
   database.write(request, caller, (state, tx) => {
+    checksum = checksum_in(new, layout)
     ids = evidence.ids_for(state, layout, known)
     if ids.is_empty() { fail no_evidence() }
     if state.checksums.count_under(layout) >= max_checksums {
       fail error.conflict("a map can have {max_checksums} checksums", code: "too_many")
     }
 
-    if 2 * ids.count(id => known.passes(state, id, [checksum])) <= ids.size {
+    if 2 * known.passing(state, ids, [checksum]).size <= ids.size {
       fail error.conflict("more than half of the evidence has to pass", code: "checksum_disagrees")
     }
 

@@ -7,7 +7,7 @@ import ./byte_map { Kind }
 import ./checksums
 import ./dump { Dump, Layout }
 import ./evidence { LearnedMap }
-import ./graft
+import ./graft { Findings }
 import ./state { Report, State }
 import ./verdicts { Verdicts }
 
@@ -25,10 +25,7 @@ pub spec fn spares_sound_blocks(kinds: [Kind], map: LearnedMap, own: [u8], donat
 
 fn spare_sound_blocks(map: LearnedMap, own: [u8], donated: [u8]) -> List<Kind> {
   require own.size == map.kinds.size and donated.size == map.kinds.size
-  proved require every at in 0..map.kinds.size {
-    if byte_map.last_word(map.corrections, at) is some(kind) { map.kinds[at] == kind }
-  }
-
+  proved require map.is_corrected()
   claim spares_sound_blocks(result, map, own, donated)
 
   if map.checksums.is_empty() { return map.kinds }
@@ -43,6 +40,40 @@ fn spare_sound_blocks(map: LearnedMap, own: [u8], donated: [u8]) -> List<Kind> {
   kinds
 }
 
+spec fn follows_map(
+  bytes: [u8],
+  findings: Findings,
+  map: LearnedMap,
+  own: [u8],
+  donated: [u8],
+) -> Bool {
+  opaque
+  any kinds: List<Kind> {
+    spares_sound_blocks(kinds, map, own, donated)
+      and graft.is_graft(bytes, findings, kinds, own, donated)
+  }
+}
+
+fn follow_map(map: LearnedMap, own: [u8], donated: [u8]) -> graft.Grafted {
+  proved require map.is_corrected()
+  claim follows_map(result.bytes, result.findings, map, own, donated)
+  claim result.bytes.size == own.size and donated.size == own.size and map.kinds.size == own.size
+  claim every at in 0..own.size {
+    if result.bytes[at] != own[at] {
+      map.kinds[at] is :fixed
+        and result.bytes[at] == donated[at]
+        and (byte_map.last_word(map.corrections, at) == :fixed
+          or not checksums.is_in_sound_block(map.checksums, own, at))
+    }
+  }
+
+  kinds = spare_sound_blocks(map, own, donated)
+  grafted = graft.graft(kinds, customer: own, donor: donated)
+  prove spares_sound_blocks(kinds, map, own, donated)
+    and graft.is_graft(grafted.bytes, grafted.findings, kinds, own, donated)
+  grafted
+}
+
 // This file and report are right for the dumps, corrections and checksums that are in this state.
 pub spec fn is_repair(state: State, bytes: [u8], report: Report, map: LearnedMap) -> Bool {
   state.dumps.row(report.damaged) is some(customer)
@@ -53,10 +84,7 @@ pub spec fn is_repair(state: State, bytes: [u8], report: Report, map: LearnedMap
     and evidence.is_evidence(state, customer.layout(), report.donor)
     and state.contents.row(report.damaged) is some(own)
     and state.contents.row(report.donor) is some(donated)
-    and any kinds: List<Kind> {
-      spares_sound_blocks(kinds, map, own, donated)
-        and graft.is_graft(bytes, report.findings, kinds, own, donated)
-    }
+    and follows_map(bytes, report.findings, map, own, donated)
 }
 
 // A repair that hasn't been saved yet. No other module can make one, or alter it on its way to
@@ -185,7 +213,7 @@ pub fn draft(state: State, damaged: Str, wanted_donor: Text?) -> Draft {
   map = evidence.learn(state, customer.layout(), known)
   proof three_boards_are_apart(state, map.evidence, map.boards)
   (own, donated) = (state.bytes_of(damaged), state.bytes_of(donor))
-  grafted = graft.graft(spare_sound_blocks(map, own, donated), customer: own, donor: donated)
+  grafted = follow_map(map, own, donated)
   report = Report {
     damaged,
     donor,

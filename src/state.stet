@@ -114,7 +114,13 @@ pub fn State.bytes_of(self, id: Str) -> List<u8> {
 pub fn State.checksums_for(self, layout: Layout) -> List<Declared> {
   claim @has_checksums(layout, result)
 
-  @checksums.all().under(layout).to_list().map((((_, id), checksum)) => Declared { id, checksum })
+  rows = @checksums.all().under(layout).to_list()
+  prove every row in rows { row.0.0 == layout }
+  prove every j in 0..rows.size {
+    every i in 0..j { rows[i].0.1 < rows[j].0.1 }
+  }
+
+  rows.map((((_, id), checksum)) => Declared { id, checksum })
 }
 
 // These are all of a map's checksums, oldest first.
@@ -125,25 +131,25 @@ pub spec fn State.has_checksums(self, layout: Layout, listed: [Declared]) -> Boo
         any declared in listed { declared.id == id }
       }
     })
-    and every i in 1..listed.size { listed[i - 1].id < listed[i].id }
+    and every j in 0..listed.size {
+      every i in 0..j { listed[i].id < listed[j].id }
+    }
 }
 
 pub spec fn State.dump_passes(self, id: Text, checksum: Checksum) -> Bool {
   @contents.row(id) is some(bytes) and checksum.passes(bytes)
 }
 
-// These bytes pass every checksum of this map.
-pub spec fn State.accepts(self, layout: Layout, bytes: [u8]) -> Bool {
-  every id: Text {
-    if @checksums.row((layout, id)) is some(checksum) { checksum.passes(bytes) }
+// This dump passes every checksum of this map.
+pub spec fn State.accepts(self, layout: Layout, id: Text) -> Bool {
+  every key: Text {
+    if @checksums.row((layout, key)) is some(checksum) { @dump_passes(id, checksum) }
   }
 }
 
 // Returns whether a dump passes all of its map's checksums. It's only read if there are some.
 pub fn State.passes_checksums(self, id: Str) -> Bool {
-  claim if @dumps.row(id) is some(labels) and @contents.row(id) is some(bytes) {
-    result == @accepts(labels.layout(), bytes)
-  }
+  claim if @dumps.row(id) is some(labels) { result == @accepts(labels.layout(), id) }
 
   listed = @checksums_for(@labels_of(id).layout())
   if listed.is_empty() { return true }
@@ -382,8 +388,11 @@ spec fn repairs_nothing_against_itself(before: State, after: State) -> Bool {
             and after.contents.row(other) == after.contents.row(report.damaged) {
           twin.condition is not :healthy
             or after.withdrawals.row(other) is not none
-            or (after.contents.row(other) is some(bytes)
-              and not after.accepts(twin.layout(), bytes))
+            or any key: Text {
+              after.checksums.row((twin.layout(), key)) is some(checksum)
+                and after.contents.row(other) is some(bytes)
+                and if checksum.passes(bytes) returns passed { not passed }
+            }
         }
       }
     }

@@ -5,6 +5,7 @@ import ./checksums { Checksum }
 import ./state { State }
 
 pub spec fn all_pass(state: State, id: Text, wanted: [Checksum]) -> Bool {
+  opaque
   every checksum in wanted { state.dump_passes(id, checksum) }
 }
 
@@ -30,7 +31,7 @@ pub fn Verdicts.on(state: State, ids: [Text], wanted: [Checksum]) -> Verdicts {
   Verdicts { known, read_from: proof_only(state) }
 }
 
-pub fn Verdicts.passes(self, state: State, id: Text, wanted: [Checksum]) -> Bool {
+fn Verdicts.passes(self, state: State, id: Text, wanted: [Checksum]) -> Bool {
   claim if state.keeps_dumps_of(@read_from) { result == all_pass(state, id, wanted) }
 
   if wanted.all(checksum => @known.has((id, checksum))) {
@@ -39,4 +40,16 @@ pub fn Verdicts.passes(self, state: State, id: Text, wanted: [Checksum]) -> Bool
 
   bytes = state.bytes_of(id)
   wanted.all(checksum => @known.get((id, checksum)) else checksum.passes(bytes))
+}
+
+// Returns the dumps that pass all of these checksums, in the same order.
+pub fn Verdicts.passing(self, state: State, ids: [Text], wanted: [Checksum]) -> List<Text> {
+  claim every id in result { ids.has(id) }
+  claim if state.keeps_dumps_of(@read_from) {
+    every id: Text {
+      result.has(id) == (ids.has(id) and all_pass(state, id, wanted))
+    }
+  }
+
+  ids.filter(id => @passes(state, id, wanted))
 }
