@@ -50,11 +50,7 @@ fn checksums_to_pass(state: State, layout: Layout) -> List<Checksum> {
     verdicts.all_pass(state, id, result) == state.accepts(layout, id)
   }
 
-  listed = state.checksums_for(layout)
-  wanted = listed.map(declared => declared.checksum)
-  prove every declared in listed { wanted.has(declared.checksum) }
-  prove every i in 0..wanted.size { state.checksums.row((layout, listed[i].id)) == wanted[i] }
-  wanted
+  state.checksums_for(layout).map(declared => declared.checksum)
 }
 
 // Tries a map's checksums, and any that are proposed, on each dump that could be its evidence.

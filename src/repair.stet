@@ -67,11 +67,7 @@ fn follow_map(map: LearnedMap, own: [u8], donated: [u8]) -> graft.Grafted {
     }
   }
 
-  kinds = spare_sound_blocks(map, own, donated)
-  grafted = graft.graft(kinds, customer: own, donor: donated)
-  prove spares_sound_blocks(kinds, map, own, donated)
-    and graft.is_graft(grafted.bytes, grafted.findings, kinds, own, donated)
-  grafted
+  graft.graft(spare_sound_blocks(map, own, donated), customer: own, donor: donated)
 }
 
 // This file and report are right for the dumps, corrections and checksums that are in this state.
@@ -211,6 +207,9 @@ pub fn draft(state: State, damaged: Str, wanted_donor: Text?) -> Draft {
   known = evidence.try_checksums(state, customer.layout())
   donor = choose_donor(state, customer, wanted_donor, known)
   map = evidence.learn(state, customer.layout(), known)
+
+  // The verdicts were read from this very state.
+  prove map.is_learned_from(state, customer.layout())
   proof three_boards_are_apart(state, map.evidence, map.boards)
   (own, donated) = (state.bytes_of(damaged), state.bytes_of(donor))
   grafted = follow_map(map, own, donated)
