@@ -207,22 +207,21 @@ pub fn draft(state: State, damaged: Str, wanted_donor: Text?) -> Draft {
   known = evidence.try_checksums(state, customer.layout())
   donor = choose_donor(state, customer, wanted_donor, known)
   map = evidence.learn(state, customer.layout(), known)
-
-  // The verdicts were read from this very state.
-  prove map.is_learned_from(state, customer.layout())
   proof three_boards_are_apart(state, map.evidence, map.boards)
   (own, donated) = (state.bytes_of(damaged), state.bytes_of(donor))
-  grafted = follow_map(map, own, donated)
+  graft.Grafted { bytes, findings } = follow_map(map, own, donated)
   report = Report {
     damaged,
     donor,
     boards: map.boards,
-    findings: grafted.findings,
-    checksums: checksums.read_all(map.checksums, grafted.bytes),
+    findings,
+    checksums: checksums.read_all(map.checksums, bytes),
   }
 
-  sha256 = dump.checksum(grafted.bytes)
-  Draft { bytes: grafted.bytes, report, sha256, map, known, read_from: proof_only(state) }
+  // This is what a draft promises.
+  prove is_repair(state, bytes, report, map)
+  sha256 = dump.checksum(bytes)
+  Draft { bytes, report, sha256, map, known, read_from: proof_only(state) }
 }
 
 // Saves a draft's file as a repaired dump, and its report under the same id. The evidence is
