@@ -1370,8 +1370,12 @@ fn set_up_shop(name: Str) -> Customer {
   donor = upload(technician, "model={name}&condition=healthy", "abc").text_at("id")
   damaged = upload(technician, "model={name}&condition=damaged&serial={name}", "abd").text_at("id")
   _ = repair(technician, damaged, donor)
+  _ = repair_anyway(technician, damaged, is_allowed: false)
   _ = correct(senior, 0, 2, "unit", "{name}/3")
-  _ = declare_each_method(senior, name)
+  checksum = declare_each_method(senior, name)[0].text_at("id")
+  _ = senior.delete("/maps/{name}/22/checksums/{checksum}")
+  unsound = upload(technician, "model={name}&condition=damaged", "?".repeat(22)).text_at("id")
+  _ = repair_anyway(technician, unsound)
   mislabeled = upload(technician, "model={name}&condition=healthy", "xyz").text_at("id")
   _ = senior.put("/dumps/{mislabeled}/withdrawal", `{}`)
   Customer {
