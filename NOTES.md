@@ -1,7 +1,10 @@
 # Notes
 
 ## Open questions
-None.
+- Should a senior be able to relabel a true original as healthy once a repair has its bytes, or its
+  model and serial? A relabeling may give any condition, but rule 5 comes first, so today that gets
+  409 `repaired`, as an upload does. Such an original can be withdrawn, but its labels can't be
+  mended. Nor can a dump that was labeled repaired by mistake be made healthy.
 
 ## Rules that must always hold
 1. Bytes that the map gives to the unit come from the customer's own dump, at the same offsets.
@@ -19,6 +22,9 @@ None.
     allowed it and the report shows the failure.
 11. A dump that fails one of its map's checksums neither shapes that map nor serves as a donor.
 12. A byte of a sound block is changed only by a senior's correction.
+13. A relabeling's new dump has exactly the old one's bytes, and every label that was sent.
+14. A relabeling is done whole or not at all. Nobody sees it half done, and a refusal saves and
+    withdraws nothing.
 
 ## Other rules
 - A server is one shop, and all of its people see every dump, map and repair.
@@ -48,8 +54,14 @@ None.
 - An upload as repaired withdraws every healthy dump that has its bytes, in the uploader's name,
   unless a repaired dump had them already. A senior can reinstate one that's a true original, as
   when it was copied onto a board by hand.
-- A wrong label is mended by uploading the dump again, and withdrawing the first if it's still
-  evidence. Bytes that were once labeled repaired can't become healthy.
+- A relabeling follows both of those rules, as an upload with its new labels would. So bytes that
+  were once labeled repaired can't become healthy. Where it withdraws copies, only the old dump gets
+  the reason `relabeled as ID`.
+- A relabeling's refusals are, in order: 403, 400 for what was sent, 404, `same_labels` and
+  `repaired`. A model that's carried over has to meet today's limits too, or it gets 400 after
+  `same_labels`.
+- A dump can be relabeled more than once, and each time saves a new one. A senior can reinstate the
+  old dump, which leaves the new one as it is.
 - A correction holds whatever dumps come later. Where two overlap, the later wins. A map needs some
   evidence before it can be corrected, and can have 1,000 corrections. A reason can have 2,000
   bytes.
