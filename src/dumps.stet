@@ -56,8 +56,10 @@ fn optional_label_in(field: Str, typed: Text?) -> Label? { label_in(field, try t
 const path_separators = ascii_set("/\\;")
 
 // A model is part of its map's path, where such a segment would be refused.
-fn has_dot_segment(model: Str) -> Bool {
-  model.split_in(path_separators).any(segment => segment is "." | "..")
+fn refuse_dot_segment(model: Str) {
+  if model.split_in(path_separators).any(segment => segment is "." | "..") {
+    fail error.with_field(error.bad_request("can't have . or .. as a whole part"), "model")
+  }
 }
 
 // Returns whether the body is a file as it is, and not a form around it, a compressed copy or a
@@ -80,6 +82,28 @@ fn refuse_unknown_names(request: Request, known: [Text]) {
     refusal = error.bad_request("this route takes no such name in its query", code: "unknown_name")
     fail error.with_field(refusal, unknown.name)
   }
+}
+
+// Saves a dump that a person has labeled, and keeps what comes from a repair out of the evidence.
+fn save_labeled(edit state: State, id: Str, new: Dump, take bytes: List<u8>) {
+  if new.condition is :healthy and state.comes_from_repair(new) {
+    fail error.conflict(
+      "this file or its board has been repaired, so label it repaired",
+      code: "repaired",
+    )
+  }
+
+  // If these bytes were already known as repaired, a copy that's still in evidence is an original
+  // that a repair restored, or one that a senior has reinstated.
+  if new.condition is :repaired and not state.has_repaired(new.sha256) {
+    state.withdraw_copies(new.sha256, Withdrawal {
+      reason: "the same bytes were uploaded as repaired",
+      saved_by: new.saved_by,
+      saved_at: new.saved_at,
+    })
+  }
+
+  state.add_dump(id, new, bytes)
 }
 
 data Labels is http.Query { model: Text, condition: Condition, serial: Text? }
@@ -111,10 +135,7 @@ fn upload(caller: SignedIn<Text>, request: Request, labels: Labels, body: http.B
   }
 
   model = label_in("model", labels.model)
-  if has_dot_segment(model) {
-    fail error.with_field(error.bad_request("can't have . or .. as a whole part"), "model")
-  }
-
+  refuse_dot_segment(model)
   serial = optional_label_in("serial", labels.serial)
   length = Length.of(body.bytes.size) else fail error.bad_request("the dump is empty")
   sha256 = dump.checksum(body.bytes)
@@ -131,24 +152,7 @@ fn upload(caller: SignedIn<Text>, request: Request, labels: Labels, body: http.B
       saved_at: tx.now,
     }
 
-    if new.condition is :healthy and state.comes_from_repair(new) {
-      fail error.conflict(
-        "this file or its board has been repaired, so label it repaired",
-        code: "repaired",
-      )
-    }
-
-    // If these bytes were already known as repaired, a copy that's still in evidence is an original
-    // that a repair restored, or one that a senior has reinstated.
-    if new.condition is :repaired and not state.has_repaired(sha256) {
-      state.withdraw_copies(sha256, Withdrawal {
-        reason: "the same bytes were uploaded as repaired",
-        saved_by: new.saved_by,
-        saved_at: tx.now,
-      })
-    }
-
-    state.add_dump(id, new, body.bytes)
+    save_labeled(edit state, id, new, body.bytes)
     Created(view(state, id, new)).respond()
   })
 }
