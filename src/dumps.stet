@@ -1,4 +1,4 @@
-// The routes that save dumps, show them, and withdraw them from the evidence.
+// The routes that save dumps, show them, relabel them, and withdraw them from the evidence.
 import error
 import json { Json }
 import url
@@ -16,6 +16,7 @@ pub fn add_routes(edit router: http.Router<Text>) {
   router.read("GET /dumps", list)
   router.read("GET /dumps/:id", show)
   router.read("GET /dumps/:id/file", download)
+  router.write("POST /dumps/:id/relabel", relabel)
   router.write("PUT /dumps/:id/withdrawal", withdraw)
   router.write("DELETE /dumps/:id/withdrawal", reinstate)
 }
@@ -208,6 +209,52 @@ fn find_file(state: State, id: Str) -> List<u8> {
   claim if state.contents.row(id) is some(saved) { succeeds and result == saved } else { fails }
 
   error.found(state.contents.get(id))
+}
+
+// A label that's none is carried over, and an empty serial means no serial.
+data NewLabels is Json { model: Text?, serial: Text?, condition: Condition? }
+
+fn relabel(caller: Staff<Text>, request: Request, id: Str, sent: NewLabels) -> Response {
+  database.write(request, caller, (state, tx) => {
+    new_id = tx.new_id()
+    save_relabeled(edit state, id, sent, new_id, accounts.name_of_caller(tx), tx.now)
+    Created(view(state, new_id, state.labels_of(new_id))).respond()
+  })
+}
+
+// Saves a dump's bytes again under `new_id`, and withdraws it if it's healthy.
+fn save_relabeled(
+  edit state: State,
+  id: Str,
+  sent: NewLabels,
+  new_id: Str,
+  saved_by: Str,
+  saved_at: Moment,
+) {
+  model = optional_label_in("model", sent.model)
+  if model is some(name) { refuse_dot_segment(name) }
+  serial = if sent.serial == "" { none } else { optional_label_in("serial", sent.serial) }
+
+  earlier = error.found(state.dumps.get(id))
+  relabeled = Dump {
+    ..earlier,
+    model: model else earlier.model,
+    serial: if sent.serial is none { earlier.serial } else { serial },
+    condition: sent.condition else earlier.condition,
+  }
+
+  if relabeled == earlier {
+    fail error.conflict("the dump has these labels already", code: "same_labels")
+  }
+
+  refuse_dot_segment(relabeled.model)  // The old dump may be from before this limit.
+
+  // This is asked first, since a new repaired dump withdraws its copies for another reason.
+  needs_withdrawal = earlier.condition is :healthy and not state.withdrawals.has(id)
+  save_labeled(edit state, new_id, Dump { ..relabeled, saved_by, saved_at }, state.bytes_of(id))
+  if needs_withdrawal {
+    state.withdrawals.put(id, Withdrawal { reason: "relabeled as {new_id}", saved_by, saved_at })
+  }
 }
 
 data NewWithdrawal is Json { reason: Reason = "" }

@@ -597,6 +597,7 @@ test "each write's retry gets its first reply and saves nothing, whatever came b
       ("DELETE", "/maps/wm-7/2/checksums/{checksum}", ""),
       ("PUT", "/dumps/{donor}/withdrawal", `{}`),
       ("DELETE", "/dumps/{withdrawn}/withdrawal", ""),
+      ("POST", "/dumps/{donor}/relabel", `{"serial":"S1"}`),
     ]
 
     (method, path, body) = writes[each(0..writes.size)]
@@ -1151,6 +1152,143 @@ test "a repair never misses a checksum that was saved before it" with scenarios 
   })
 }
 
+fn relabel(client: TestClient, id: Str, labels: Str) -> Reply {
+  client.post("/dumps/{id}/relabel", labels)
+}
+
+// Writes a dump's labels as `WM-9 healthy "A1"`.
+fn labels_in(shown: Reply) -> Text {
+  "{shown.text_at("model")} {shown.text_at("condition")} {shown.json_at("serial")}"
+}
+
+// Has sam relabel a dump, checks what holds of every relabeling, and returns the new dump's id.
+fn expect_relabeled(sam: TestClient, id: Str, labels: Str, expected: Str) -> Text {
+  before = sam.get("/dumps/{id}")
+  made = relabel(sam, id, labels)
+  expect made.status() == 201 and labels_in(made) == expected
+  expect made.text_at("saved_by") == "sam" and made.json_at("withdrawal") == "null"
+  new_id = made.text_at("id")
+  expect sam.get("/dumps/{new_id}").body == made.body and ids_in(sam.get("/dumps"))[0] == new_id
+  expect file(sam, new_id) == file(sam, id) and made.text_at("sha256") == before.text_at("sha256")
+
+  after = sam.get("/dumps/{id}")
+  if before.text_at("condition") == "healthy" and before.json_at("withdrawal") == "null" {
+    expect labels_in(after) == labels_in(before) and after.text_at("withdrawal.saved_by") == "sam"
+    expect after.text_at("withdrawal.reason") == "relabeled as {new_id}"
+  } else {
+    expect after.body == before.body
+  }
+
+  new_id
+}
+
+fn save_board(client: TestClient, model: Str, condition: Str, serial: Str, hex: Str) -> Text {
+  saved = upload(client, "model={model}&condition={condition}&serial={serial}", from_hex(hex))
+  expect saved.status() == 201
+  saved.text_at("id")
+}
+
+fn expect_boards(map: Reply, evidence: [Text], boards: Int) {
+  expect map.json_at("evidence") == json.encode(evidence) and map.int_at("boards") == boards
+}
+
+test "a senior mends a model, a serial or a condition, and the maps follow" with scenarios {
+  with_server(() => {
+    (ann, sam, map) = (hire("ann"), hire("sam", "senior"), "/maps/WM-9/4")
+    a = save_board(ann, "WM-9", "healthy", "A1", "01 10 30 40")
+    b = save_board(ann, "WM-9", "healthy", "A2", "02 10 30 40")
+    c = save_board(ann, "WM-90", "healthy", "A3", "03 10 30 40")
+    expect_boards(ann.get(map), [a, b], boards: 2)
+    c2 = expect_relabeled(sam, c, `{"model": " wm-9 "}`, `WM-9 healthy "A3"`)
+    expect_boards(ann.get(map), [a, b, c2], boards: 3)
+    expect spans_at(ann.get(map), "fixed") == "1..4"
+    expect_boards(ann.get("/maps/WM-90/4"), [], boards: 0)
+
+    d = save_board(ann, "WM-9", "healthy", "A4", "04 ff 30 40")
+    expect spans_at(ann.get(map), "unit") == "0..2"
+    d2 = expect_relabeled(sam, d, `{"condition": "damaged", "serial": null}`, `WM-9 damaged "A4"`)
+    expect spans_at(ann.get(map), "unit") == "0..1"
+    report = repair(sam, d2)
+    expect_repair(ann, report, "04 10 30 40", unjudged: "", changed: "1..2")
+    expect report.text_at("donor") == c2
+
+    b2 = expect_relabeled(sam, b, `{"serial": "a1"}`, `WM-9 healthy "A1"`)
+    expect_boards(ann.get(map), [a, c2, b2], boards: 2)
+    b3 = expect_relabeled(sam, b2, `{"serial": ""}`, "WM-9 healthy null")
+    expect_boards(ann.get(map), [a, c2, b3], boards: 3)
+
+    e = save_board(ann, "WM-9", "damaged", "A5", "05 10 31 41")
+    e2 = expect_relabeled(sam, e, `{"condition": "healthy"}`, `WM-9 healthy "A5"`)
+    expect_boards(ann.get(map), [a, c2, b3, e2], boards: 4)
+    expect spans_at(ann.get(map), "unit") == "0..1 2..4"
+
+    expect sam.put("/dumps/{e2}/withdrawal", `{"reason": "another model"}`).status() == 204
+    e3 = expect_relabeled(sam, e2, `{"model": "WM-8", "serial": "z5"}`, `WM-8 healthy "Z5"`)
+    expect_boards(ann.get("/maps/WM-8/4"), [e3], boards: 1)
+    expect ann.get("/dumps/{e2}").text_at("withdrawal.reason") == "another model"
+
+    expect declare(sam, "sum8", 1, 3, at: 3, map: "WM-9/4").status() == 201
+    f = save_board(ann, "WM-8", "healthy", "A6", "06 10 30 00")
+    retrying = sam.with_header("idempotency-key", "1")
+    f2 = expect_relabeled(retrying, f, `{"model": "WM-9"}`, `WM-9 healthy "A6"`)
+    again = relabel(retrying, f, `{"model": "WM-9"}`)
+    expect again.status() == 201 and again.text_at("id") == f2
+    expect_boards(ann.get(map), [a, c2, b3], boards: 3)
+    expect ann.get(map).json_at("failing") == json.encode([f2])
+
+    c3 = expect_relabeled(sam, c2, `{"serial": "A33"}`, `WM-9 healthy "A33"`)
+    power_loss()
+    start([])
+    expect_boards(ann.get(map), [a, b3, c3], boards: 3)
+    expect ann.get("/dumps/{c2}").text_at("withdrawal.reason") == "relabeled as {c3}"
+    expect ann.get("/repairs/{report.text_at("id")}").body == report.body
+  })
+}
+
+table BadLabels     | sent: Str                              | field: Str {
+  empty_model       | `{"model": ""}`                        | "model"
+  dotted_model      | `{"model": "WM-9/.."}`                 | "model"
+  accented_model    | `{"model": "é"}`                       | "model"
+  number_as_model   | `{"model": 8}`                         | "model"
+  blank_serial      | `{"serial": " "}`                      | "serial"
+  second_label      | `{"model": "WM-8", "serial": "a\tb"}`  | "serial"
+  unknown_condition | `{"condition": "good"}`                | "condition"
+  empty_condition   | `{"condition": ""}`                    | "condition"
+  misspelled        | `{"model": "WM-8", "seriel": "A7"}`    | "seriel"
+  misspelled_null   | `{"model": "WM-8", "seriel": null}`    | "seriel"
+  capital           | `{"Model": "WM-8"}`                    | "Model"
+  spaced            | `{"model": "WM-8", "serial no": "A7"}` | "serial no"
+  not_a_label       | `{"model": "WM-8", "saved_by": "ann"}` | "saved_by"
+  sent_twice        | `{"model": "WM-8", "model": "WM-7"}`   | "model"
+}
+
+test "a relabeling that's refused saves and withdraws nothing" with scenarios {
+  with_server(() => {
+    (ann, sam) = (hire("ann"), hire("sam", "senior"))
+    a = save_board(ann, "WM-9", "healthy", "A1", "01 10 30 40")
+    before = ann.get("/dumps").body
+    for same in [`{}`, `{"model": "wm-9", "serial": " a1", "condition": "healthy"}`] {
+      expect_conflict(relabel(sam, a, same), "same_labels")
+    }
+
+    for bad in BadLabels.all {
+      for id in [a, "nothing"] {
+        refusal = relabel(sam, id, bad.sent)
+        expect refusal.status() == 400 and refusal.text_at("field") == bad.field
+      }
+    }
+
+    for field in ["model", "serial"] {
+      too_long = json.object().put(field, "x".repeat(101)).finish()
+      expect relabel(sam, a, too_long).text_at("field") == field
+    }
+
+    expect relabel(ann, a, `{"model": "WM-8"}`).status() == 403
+    expect relabel(sam, "nothing", `{"model": "WM-8"}`).status() == 404
+    expect ann.get("/dumps").body == before
+  })
+}
+
 type Appliance = washer | dryer
 
 data PlainDump {
@@ -1378,11 +1516,13 @@ fn set_up_shop(name: Str) -> Customer {
   _ = repair_anyway(technician, unsound)
   mislabeled = upload(technician, "model={name}&condition=healthy", "xyz").text_at("id")
   _ = senior.put("/dumps/{mislabeled}/withdrawal", `{}`)
+  _ = relabel(senior, mislabeled, `{"model":"other","serial":"s1","condition":"healthy"}`)
   Customer {
     people: [owner, senior, technician],
     refused: [
       (technician, "/technicians/*"),
       (technician, "POST DELETE /maps/*"),
+      (technician, "/dumps/:id/relabel"),
       (technician, "/dumps/:id/withdrawal"),
       (leaver, "/* except /login /healthz"),
     ],
