@@ -1289,6 +1289,128 @@ test "a relabeling that's refused saves and withdraws nothing" with scenarios {
   })
 }
 
+test "a relabeling doesn't turn a repair file or a repaired board into evidence" with scenarios {
+  with_server(() => {
+    sam = hire("sam", "senior")
+    healthy = save_three_boards(sam)
+    damaged = save(sam, "damaged", "??11CDx.", serial: "S1")
+    made = repair(sam, damaged).text_at("id")
+    expect file(sam, made) == file(sam, healthy[0])
+    detour =
+      expect_relabeled(sam, made, `{"condition":"damaged","serial":""}`, "WM-100 damaged null")
+    expect sam.get("/repairs/{detour}").status() == 404
+
+    before = sam.get("/dumps").body
+    for (id, labels) in [
+      (made, `{"condition":"healthy"}`),
+      (made, `{"condition":"healthy","model":"DW-7","serial":""}`),
+      (detour, `{"condition":"healthy"}`),
+      (damaged, `{"condition":"healthy"}`),
+      (healthy[1], `{"serial":"s1"}`),
+      (healthy[0], `{"serial":"s2"}`),
+    ] {
+      expect_conflict(relabel(sam, id, labels), "repaired")
+    }
+
+    expect_conflict(relabel(sam, healthy[0], `{"serial":""}`), "same_labels")
+    expect sam.get("/dumps").body == before
+  })
+}
+
+test "a relabeling as repaired withdraws the copies too, and marks the board" with scenarios {
+  with_server(() => {
+    sam = hire("sam", "senior")
+    (other, twin) = (save(sam, "healthy", "C1"), save(sam, "healthy", "C2"))
+    mislabeled = save(sam, each("healthy", "damaged"), "C2", serial: "S1")
+    made = expect_relabeled(sam, mislabeled, `{"condition":"repaired"}`, `WM-100 repaired "S1"`)
+    expect_boards(sam.get("/maps/wm-100/2"), [other], boards: 1)
+    expect sam.get("/dumps/{twin}").text_at("withdrawal.reason")
+      == "the same bytes were uploaded as repaired"
+
+    expect sam.delete("/dumps/{twin}/withdrawal").status() == 204
+    _ = expect_relabeled(sam, made, `{"serial":"S2"}`, `WM-100 repaired "S2"`)
+    expect_boards(sam.get("/maps/wm-100/2"), [other, twin], boards: 2)
+    for serial in ["S1", "S2"] {
+      expect_conflict(
+        upload(sam, "model=wm-100&condition=healthy&serial={serial}", "C3"),
+        "repaired",
+      )
+    }
+  })
+}
+
+// Each dump of a page, as its serial and the reason for any withdrawal.
+fn withdrawals_in(page: Reply) -> List<(Text, Text?)> {
+  List.filled_by(page.int_at("dumps.size"), at => {
+    is_withdrawn = page.json_at("dumps.{at}.withdrawal") != "null"
+    reason: Text? = if is_withdrawn { page.text_at("dumps.{at}.withdrawal.reason") } else { none }
+    (page.text_at("dumps.{at}.serial"), reason)
+  })
+}
+
+fn expect_whole_or_not_at_all(page: Reply) {
+  if ids_in(page) is [newest, _] {
+    expect withdrawals_in(page) == [("S2", none), ("S1", "relabeled as {newest}")]
+  } else {
+    expect withdrawals_in(page) == [("S1", none)]
+  }
+}
+
+test "whatever fails, nobody sees half a relabeling, and a retry doesn't do it twice"
+    with scenarios {
+  with_server(() => {
+    (ann, sam) = (hire("ann"), hire("sam", "senior").with_header("idempotency-key", "1"))
+    id = save(ann, "healthy", "C1", serial: "S1")
+    replies = simulate(() => tasks.map_index(2, task => {
+      if task == 0 { relabel(sam, id, `{"serial":"S2"}`) } else { ann.get("/dumps") }
+    }))
+
+    (made, seen, after) = (replies[0], replies[1], ann.get("/dumps"))
+    if seen.end is :status(200) { expect_whole_or_not_at_all(seen) }
+    expect_whole_or_not_at_all(after)
+    if made.end is :status(201) { expect ids_in(after) == [made.text_at("id"), id] }
+
+    new_id = relabel(sam, id, `{"serial":"S2"}`).text_at("id")
+    expect ids_in(ann.get("/dumps")) == [new_id, id] and file(ann, new_id) == "C1".bytes
+  })
+}
+
+test "when two seniors relabel a dump at once, its withdrawal names the first" with scenarios {
+  with_server(() => {
+    (seniors, serials) = ([hire("sam", "senior"), log_in("owner")], ["S2", "S3"])
+    id = save(seniors[0], "healthy", "C1", serial: "S1")
+    replies = simulate(only: [], () => tasks.map_index(2, at => {
+      relabel(seniors[at], id, json.object().put("serial", serials[at]).finish())
+    }))
+
+    made = replies.sorted_by(reply => reply.text_at("id"))
+    expect withdrawals_in(seniors[0].get("/dumps")) == [
+      (made[1].text_at("serial"), none),
+      (made[0].text_at("serial"), none),
+      ("S1", "relabeled as {made[0].text_at("id")}"),
+    ]
+  })
+}
+
+test "a repair never misses a relabeling that was saved before it" with scenarios {
+  with_server(() => {
+    (ann, sam) = (hire("ann"), hire("sam", "senior"))
+    (donor, damaged) = (save_three_boards(ann)[2], save(ann, "damaged", "??97C?z."))
+    (id, labels) = each((donor, `{"model":"DW-7"}`), (damaged, `{"condition":"healthy"}`))
+    replies = simulate(only: [], () => tasks.map_index(2, task => {
+      if task == 0 { repair(ann, damaged, donor) } else { relabel(sam, id, labels) }
+    }))
+
+    (made, relabeled) = (replies[0], replies[1])
+    expect relabeled.status() == 201
+    if made.status() == 201 {
+      expect made.text_at("id") < relabeled.text_at("id")
+    } else if made.text_at("error") != "map_changed" {
+      expect_conflict(made, if id == donor { "donor_not_healthy" } else { "still_evidence" })
+    }
+  })
+}
+
 type Appliance = washer | dryer
 
 data PlainDump {
