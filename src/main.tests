@@ -1453,7 +1453,17 @@ fn PlainShop.upload(
 ) {
   serial = if read.serial is some(given) { "&serial={given.name}" } else { "" }
   labels = "model={appliance.name}&condition={condition.name}{serial}"
-  reply = upload(client, labels, plain.bytes_for(read.bits))
+  @expect_saved(upload(client, labels, plain.bytes_for(read.bits)), appliance, read, condition)
+}
+
+// Checks the reply to an upload or a relabeling that asked for this dump.
+fn PlainShop.expect_saved(
+  edit self,
+  reply: Reply,
+  appliance: Appliance,
+  read: Read,
+  condition: Condition,
+) {
   is_repaired = @dumps.any(it => {
     is_same_board =
       it.appliance == appliance and read.serial is not none and it.read.serial == read.serial
@@ -1475,6 +1485,39 @@ fn PlainShop.upload_again(edit self, client: TestClient, pick: u8, condition: Co
   if @dumps.is_empty() { return }
   again = @dumps[Int(pick) % @dumps.size]
   @upload(client, again.appliance, again.read, condition)
+}
+
+type SentSerial = left_out | null | empty | given(Serial)
+
+data SentLabels { appliance: Appliance?, serial: SentSerial, condition: Condition? }
+
+fn SentLabels.body(self) -> Text {
+  var body = json.object()
+  if @appliance is some(appliance) { body = body.put("model", appliance.name) }
+  if @condition is some(condition) { body = body.put("condition", condition.name) }
+  match @serial {
+    :left_out => body.finish()
+    :null => body.raw("serial", "null").finish()
+    :empty => body.put("serial", "").finish()
+    :given(serial) => body.put("serial", serial.name).finish()
+  }
+}
+
+fn PlainShop.relabel(edit self, client: TestClient, pick: u8, sent: SentLabels) {
+  if @dumps.is_empty() { return }
+  at = Int(pick) % @dumps.size
+  earlier = @dumps[at]
+  reply = relabel(client, earlier.id, sent.body())
+
+  var wanted = copy earlier
+  if sent.appliance is some(appliance) { wanted.appliance = appliance }
+  if sent.condition is some(condition) { wanted.condition = condition }
+  if sent.serial is :given(serial) { wanted.read.serial = serial }
+  if sent.serial is :empty { wanted.read.serial = none }
+  if wanted == earlier { return expect_conflict(reply, "same_labels") }
+
+  @expect_saved(reply, wanted.appliance, wanted.read, wanted.condition)
+  if reply.status() == 201 and earlier.condition is :healthy { @dumps[at].is_withdrawn = true }
 }
 
 fn PlainShop.correct(edit self, client: TestClient, appliance: Appliance, mark: Mark) {
@@ -1556,6 +1599,7 @@ type Action =
   | upload(Appliance, Read, Condition)
   | upload_as_healthy(u8)
   | upload_as_repaired(u8)
+  | relabel(u8, SentLabels)
   | withdraw_or_reinstate(u8)
   | correct(Appliance, Mark)
   | remove_correction(u8)
@@ -1570,6 +1614,7 @@ fn PlainShop.act(edit self, client: TestClient, action: Action) {
     :upload(appliance, read, condition) => @upload(client, appliance, read, condition)
     :upload_as_healthy(pick) => @upload_again(client, pick, :healthy)
     :upload_as_repaired(pick) => @upload_again(client, pick, :repaired)
+    :relabel(pick, sent) => @relabel(client, pick, sent)
     :withdraw_or_reinstate(pick) => if not @dumps.is_empty() {
       edit picked = @dumps[Int(pick) % @dumps.size]
       path = "/dumps/{picked.id}/withdrawal"
@@ -1616,6 +1661,11 @@ test "the server saves and sends what a plain model does" (
     expect ids_in(owner.get("/dumps")) == shop.dumps.map(it => it.id).reversed()
     for saved in shop.dumps {
       expect file(owner, saved.id) == plain.bytes_for(saved.read.bits)
+      shown = owner.get("/dumps/{saved.id}")
+      serial = json.encode(saved.read.serial.map(it => it.name.upper_ascii()))
+      expect labels_in(shown)
+        == "{saved.appliance.name.upper_ascii()} {saved.condition.name} {serial}"
+      expect (shown.json_at("withdrawal") != "null") == saved.is_withdrawn
     }
   })
 }
