@@ -215,6 +215,12 @@ fn find_file(state: State, id: Str) -> List<u8> {
 data NewLabels is Json { model: Text?, serial: Text?, condition: Condition? }
 
 fn relabel(caller: Staff<Text>, request: Request, id: Str, sent: NewLabels) -> Response {
+  // What's saved is the relabeling that was asked for, and the reply shows the new dump.
+  claim before save_relabeled(_, old_id, labels, _, _, _) { old_id == id and labels == sent }
+  claim before view(_, shown, _) {
+    any save_relabeled(_, _, _, saved, _, _) returned _ { saved == shown }
+  }
+
   database.write(request, caller, (state, tx) => {
     new_id = tx.new_id()
     save_relabeled(edit state, id, sent, new_id, accounts.name_of_caller(tx), tx.now)
@@ -231,6 +237,54 @@ fn save_relabeled(
   saved_by: Str,
   saved_at: Moment,
 ) {
+  // The new dump has the old one's bytes, each label that was sent, and the old one's for the rest.
+  claim if succeeds {
+    (old state).dumps.row(id) is some(was)
+      and (old state).contents.row(id) is some(bytes)
+      and state.contents.row(new_id) == bytes
+      and state.dumps.row(new_id) is some(new)
+      and new.condition == (sent.condition else was.condition)
+      and (if sent.model is some(typed) {
+        dump.read_label(typed) == new.model
+      } else {
+        new.model == was.model
+      })
+      and if sent.serial is some(typed) {
+        if typed == "" {
+          new.serial is none
+        } else {
+          new.serial is not none and new.serial == dump.read_label(typed)
+        }
+      } else {
+        new.serial == was.serial
+      }
+  }
+
+  // It's done whole or not at all.
+  claim if fails { identical(state, old state) }
+  claim if succeeds {
+    if (old state).withdrawals.row(id) is none and state.dumps.row(id)?.condition == :healthy {
+      state.withdrawals.row(id) is some(made)
+        and made.reason == "relabeled as {new_id}"
+        and made.saved_by == saved_by
+    } else {
+      identical(state.withdrawals.row(id), (old state).withdrawals.row(id))
+    }
+  }
+
+  // The harm: no other dump is withdrawn or reinstated, not even the new one, except a healthy copy
+  // of what's now labeled repaired.
+  claim every other: Text {
+    is_repairs_copy = state.dumps.row(new_id) is some(new)
+      and new.condition is :repaired
+      and state.dumps.row(other) is some(twin)
+      and twin.condition is :healthy
+      and twin.sha256 == new.sha256
+    other == id
+      or is_repairs_copy
+      or identical(state.withdrawals.row(other), (old state).withdrawals.row(other))
+  }
+
   model = optional_label_in("model", sent.model)
   if model is some(name) { refuse_dot_segment(name) }
   serial = if sent.serial == "" { none } else { optional_label_in("serial", sent.serial) }
