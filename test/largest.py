@@ -83,6 +83,17 @@ def try_most_checksums():
     assert learned["checksums"][0]["id"] in refusal["message"]
 
 
+# The longest labels, on the longest dump. Labeling it repaired withdraws each of its copies.
+def try_relabeling():
+    copies = [upload("healthy", board(58_000), "mistyped") for _ in range(BOARDS)]
+    labels = {"model": "M" * 100, "serial": "S" * 100, "condition": "repaired"}
+    new = timed(f"/dumps/{copies[0]}/relabel", labels, 201)
+    assert labels.items() <= new.items() and call(f"/dumps/{new['id']}/file") == board(58_000)
+    assert json.loads(call(f"/maps/mistyped/{LENGTH}"))["evidence"] == []
+    refusal = timed(f"/dumps/{copies[1]}/relabel", {"serial": "S" * 65_000}, 400)
+    assert refusal["field"] == "serial"
+
+
 server = start()
 try:
     token = json.loads(call("/login", OWNER))["token"]
@@ -119,6 +130,7 @@ try:
     assert refusal["error"] == "still_evidence" and twin in refusal["message"]
 
     try_most_checksums()
+    try_relabeling()
     server.terminate()
     assert server.wait(30) == 0
 finally:
