@@ -806,9 +806,11 @@ fn declare(
   at: Int,
   order: Str? = none,
   map: Str = "wm-7/10",
+  allow_failing: Bool? = none,
 ) -> Reply {
   var body = json.object().put("method", method).put("start", start).put("end", end).put("at", at)
   if order is some(given) { body = body.put("order", given) }
+  if allow_failing is some(given) { body = body.put("allow_failing", given) }
   client.post("/maps/{map}/checksums", body.finish())
 }
 
@@ -1408,6 +1410,52 @@ test "a repair never misses a relabeling that was saved before it" with scenario
     } else if made.text_at("error") != "map_changed" {
       expect_conflict(made, if id == donor { "donor_not_healthy" } else { "still_evidence" })
     }
+  })
+}
+
+fn expect_drops_evidence(reply: Reply, count: Int, newest: Str) {
+  expect_conflict(reply, "drops_evidence")
+  message = reply.text_at("message")
+  expect message.contains(newest) and message.words().has("{count}")
+}
+
+test "a checksum that some of the evidence fails is declared only on request" with scenarios {
+  with_server(() => {
+    (sam, map) = (hire("sam", "senior"), "M/4")
+    boards = [
+      ("S1", "01 10 00 10"),
+      ("S2", "02 10 00 10"),
+      ("S3", "03 10 00 10"),
+      ("S4", "04 10 05 15"),
+      ("S5", "05 10 07 17"),
+    ].map(((serial, hex)) => save_board(sam, "M", "healthy", serial, hex))
+
+    // The true checksum is over 1..3.
+    unallowed: List<Bool?> = [none, false]
+    for allow_failing in unallowed {
+      refusal = declare(sam, "sum8", 1, 2, at: 3, map: map, allow_failing: allow_failing)
+      expect_drops_evidence(refusal, count: 2, newest: boards[4])
+    }
+
+    for allow_failing in unallowed + [true] {
+      refusal = declare(sam, "sum8", 0, 1, at: 3, map: map, allow_failing: allow_failing)
+      expect_conflict(refusal, "checksum_disagrees")
+    }
+
+    learned = sam.get("/maps/{map}")
+    expect learned.json_at("checksums") == "[]" and spans_at(learned, "unit") == "0..1 2..4"
+    made = repair(sam, save_board(sam, "M", "damaged", "", "09 10 06 16"))
+    expect_repair(sam, made, "09 10 06 16", unjudged: "", changed: "")
+
+    expect declare(sam, "sum8", 1, 3, at: 3, map: map).status() == 201
+    erased = save_board(sam, "M", "healthy", "B", "ff ff ff ff")
+    expect sam.get("/maps/{map}").json_at("failing") == json.encode([erased])
+    expect declare(sam, "sum8", 1, 3, at: 3, map: map).status() == 201
+
+    expect declare(sam, "sum8", 1, 2, at: 3, map: map, allow_failing: true).status() == 201
+    narrowed = sam.get("/maps/{map}")
+    expect narrowed.json_at("evidence") == json.encode(boards[..3])
+    expect narrowed.json_at("failing") == json.encode([boards[3], boards[4], erased])
   })
 }
 
