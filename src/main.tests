@@ -1576,13 +1576,23 @@ fn PlainShop.correct(edit self, client: TestClient, appliance: Appliance, mark: 
   }
 }
 
-fn PlainShop.declare(edit self, client: TestClient, appliance: Appliance, rule: Check) {
+fn declare_check(client: TestClient, appliance: Appliance, rule: Check, allowed: Bool?) -> Reply {
   map = "{appliance.name}/4"
-  reply = declare(client, rule.method.name, rule.start, rule.end, rule.at, rule.order.name, map)
+  declare(client, rule.method.name, rule.start, rule.end, rule.at, rule.order.name, map, allowed)
+}
+
+fn PlainShop.declare(edit self, client: TestClient, appliance: Appliance, rule: Check) {
+  var reply = declare_check(client, appliance, rule, allowed: none)
   healthy = @evidence(appliance)
+  failing = healthy.filter(it => not it.read.passes_all([rule]))
   if healthy.is_empty() {
     expect reply.status() == 404
-  } else if healthy.count(it => it.read.passes_all([rule])) > healthy.size / 2 {
+  } else if healthy.size - failing.size > healthy.size / 2 {
+    if failing.last() is some(newest) {
+      expect_drops_evidence(reply, failing.size, newest.id)
+      reply = declare_check(client, appliance, rule, allowed: true)
+    }
+
     @checks.push(PlainCheck { id: reply.text_at("id"), appliance, rule })
   } else {
     expect_conflict(reply, "checksum_disagrees")

@@ -9,7 +9,8 @@ import ./checksums { ByteOrder, Checksum, Declared, Method }
 import ./dump { Layout, Length }
 import ./evidence
 import ./spans { Span }
-import ./state { database, Reason, SavedCorrection }
+import ./state { database, Reason, SavedCorrection, State }
+import ./verdicts { Verdicts }
 
 // A model's name may have a slash, which is sent as %2F.
 pub fn add_routes(edit router: http.Router<Text>) {
@@ -148,7 +149,14 @@ fn remove_correction(
 
 const max_checksums = 32
 
-data NewChecksum is Json { method: Method, start: Int, end: Int, at: Int, order: ByteOrder = :big }
+data NewChecksum is Json {
+  method: Method,
+  start: Int,
+  end: Int,
+  at: Int,
+  order: ByteOrder = :big,
+  allow_failing: Bool = false,
+}
 
 fn NewChecksum.fitted_to(self, length: Length) -> Checksum? {
   stretch = Span { start: try Size.of(@start), end: try Size.of(@end) }
@@ -172,26 +180,49 @@ fn add_checksum(
   length: Length,
   new: NewChecksum,
 ) -> Response {
+  claim before save_checksum(_, _, _, _, _, is_allowed) { is_allowed == new.allow_failing }
+
   layout = layout_in(model, length)
   known = database.read(request, state => evidence.try_checksums(state, layout, [
     checksum_in(new, layout),
   ]))
   database.write(request, caller, (state, tx) => {
-    checksum = checksum_in(new, layout)
-    ids = evidence.ids_for(state, layout, known)
-    if ids.is_empty() { fail no_evidence() }
-    if state.checksums.count_under(layout) >= max_checksums {
-      fail error.conflict("a map can have {max_checksums} checksums", code: "too_many")
-    }
-
-    if 2 * known.passing(state, ids, [checksum]).size <= ids.size {
-      fail error.conflict("more than half of the evidence has to pass", code: "checksum_disagrees")
-    }
-
-    id = tx.new_id()
-    state.checksums.insert((layout, id), checksum)
+    (id, checksum) = (tx.new_id(), checksum_in(new, layout))
+    save_checksum(edit state, layout, id, checksum, known, new.allow_failing)
     Created(checksum_view(Declared { id, checksum })).respond()
   })
+}
+
+// The evidence is checked here, inside the change, where no upload or reinstatement can come
+// between.
+fn save_checksum(
+  edit state: State,
+  layout: Layout,
+  id: Str,
+  checksum: Checksum,
+  known: Verdicts,
+  allow_failing: Bool,
+) {
+  // The harm: a dump that leaves the evidence may be the one that showed a byte to be the unit's.
+  claim if not allow_failing and (old state).keeps_dumps_of(known.read_from) {
+    every map: Layout {
+      every other: Text {
+        if evidence.is_evidence(old state, map, other) { evidence.is_evidence(state, map, other) }
+      }
+    }
+  }
+
+  ids = evidence.ids_for(state, layout, known)
+  if ids.is_empty() { fail no_evidence() }
+  if state.checksums.count_under(layout) >= max_checksums {
+    fail error.conflict("a map can have {max_checksums} checksums", code: "too_many")
+  }
+
+  if 2 * known.passing(state, ids, [checksum]).size <= ids.size {
+    fail error.conflict("more than half of the evidence has to pass", code: "checksum_disagrees")
+  }
+
+  state.checksums.insert((layout, id), checksum)
 }
 
 fn remove_checksum(
