@@ -25,6 +25,8 @@
 13. A relabeling's new dump has exactly the old one's bytes, and every label that was sent.
 14. A relabeling is done whole or not at all. Nobody sees it half done, and a refusal saves and
     withdraws nothing.
+15. No declaration takes a dump out of the evidence unless its request allowed that, whatever was
+    uploaded or reinstated while it was being worked out.
 
 ## Other rules
 - A server is one shop, and all of its people see every dump, map and repair.

@@ -896,7 +896,9 @@ const summed_boards: List<Text> = [
   "10 20 30 60 07 01 33 3b 00 7e",
 ]
 
-fn declare_first(client: TestClient) -> Reply { declare(client, "sum8", 0, 3, at: 3) }
+fn declare_first(client: TestClient, allow_failing: Bool? = none) -> Reply {
+  declare(client, "sum8", 0, 3, at: 3, allow_failing: allow_failing)
+}
 
 test "a map has at most 32 checksums, even if two come at once" with scenarios {
   with_server(() => {
@@ -935,7 +937,9 @@ test "a blank read stops shaping a map once most of the evidence passes a checks
     before = owner.get("/maps/wm-7/10")
     expect before.int_at("boards") == 4 and spans_at(before, "unit") == "0..10"
 
-    expect declare_first(owner).status() == 201 and declare_second(owner).status() == 201
+    expect_drops_evidence(declare_first(owner), count: 1, newest: bad)
+    expect declare_first(owner, allow_failing: true).status() == 201
+    expect declare_second(owner).status() == 201
     expect_evidence(owner, healthy, failing: [bad])
     after = owner.get("/maps/wm-7/10")
     expect after.int_at("boards") == 3 and spans_at(after, "unit") == "4..5 6..8"
@@ -950,7 +954,7 @@ fn SummedShop.new(senior: TestClient) -> SummedShop {
   SummedShop {
     healthy: summed_boards.map(hex => save_hex(senior, "healthy", hex)),
     blank: save_hex(senior, "healthy", blank),
-    first: declare_first(senior).text_at("id"),
+    first: declare_first(senior, allow_failing: true).text_at("id"),
     second: declare_second(senior).text_at("id"),
     damaged: save_hex(senior, "damaged", half_sound),
   }
@@ -1456,6 +1460,35 @@ test "a checksum that some of the evidence fails is declared only on request" wi
     narrowed = sam.get("/maps/{map}")
     expect narrowed.json_at("evidence") == json.encode(boards[..3])
     expect narrowed.json_at("failing") == json.encode([boards[3], boards[4], erased])
+  })
+}
+
+test "a declaration doesn't drop a dump that came while it was worked out" with scenarios {
+  with_server(() => {
+    (ann, sam) = (hire("ann"), hire("sam", "senior"))
+    for hex in summed_boards { _ = save_hex(ann, "healthy", hex) }
+    withdrawn = save_hex(ann, "healthy", blank)
+    expect sam.put("/dumps/{withdrawn}/withdrawal", `{}`).status() == 204
+    is_upload = each(true, false)
+    replies = simulate(only: [], () => tasks.map_index(2, task => {
+      if task == 0 { return declare_first(sam) }
+      if is_upload {
+        _ = save_hex(ann, "healthy", blank)
+      } else {
+        expect sam.delete("/dumps/{withdrawn}/withdrawal").status() == 204
+      }
+
+      ann.get("/maps/wm-7/10")
+    }))
+
+    // The map that the blank read arrived in is still the map.
+    (declared, seen) = (replies[0], replies[1])
+    expect ann.get("/maps/wm-7/10").body == seen.body
+    if declared.status() == 201 {
+      expect seen.json_at("checksums") == json_list([declared])
+    } else {
+      expect_drops_evidence(declared, count: 1, newest: seen.text_at("evidence.3"))
+    }
   })
 }
 

@@ -218,8 +218,20 @@ fn save_checksum(
     fail error.conflict("a map can have {max_checksums} checksums", code: "too_many")
   }
 
-  if 2 * known.passing(state, ids, [checksum]).size <= ids.size {
+  passing = Set.of(known.passing(state, ids, [checksum]))
+  failing = ids.filter(other => not passing.has(other))
+  if 2 * failing.size >= ids.size {
     fail error.conflict("more than half of the evidence has to pass", code: "checksum_disagrees")
+  }
+
+  if not allow_failing and failing.last() is some(newest) {
+    // The store made this id, so it's safe to log and to send.
+    fail error.conflict(
+      error.any_text(
+        "it would drop {failing.size} of the evidence (newest: {newest}), so it needs allow_failing"
+      ),
+      code: "drops_evidence",
+    )
   }
 
   state.checksums.insert((layout, id), checksum)

@@ -68,8 +68,11 @@ def try_most_checksums():
     for number in range(BOARDS):
         upload("healthy", sealed(board(number)), "sealed")
     blank = upload("healthy", b"\xff" * LENGTH, "sealed")
+    refusal = timed(f"{path}/checksums", CHECKSUMS[1], 409)
+    assert refusal["error"] == "drops_evidence" and blank in refusal["message"]
+    allowed = [checksum | {"allow_failing": True} for checksum in CHECKSUMS[1:]]
     with ThreadPoolExecutor(2) as pool:
-        list(pool.map(lambda checksum: call(f"{path}/checksums", checksum, 201), CHECKSUMS[1:]))
+        list(pool.map(lambda checksum: call(f"{path}/checksums", checksum, 201), allowed))
     timed(f"{path}/checksums", CHECKSUMS[0], 201)
     timed(f"{path}/corrections", {"start": 1, "end": 2, "kind": "unit"}, 201)
     learned = timed(path)
