@@ -1492,6 +1492,53 @@ test "a declaration doesn't drop a dump that came while it was worked out" with 
   })
 }
 
+fn save_text(client: TestClient, model: Str, condition: Str, serial: Str, text: Str) -> Text {
+  save_board(client, model, condition, serial, codec.hex(text))
+}
+
+// Saves three healthy boards of WM-9 and three of WM-90, and returns WM-9's.
+fn save_two_models(client: TestClient) -> List<Text> {
+  for (serial, text) in [("B1", "XY00ZZx."), ("B2", "XY11ZZx."), ("B3", "XY22ZZy.")] {
+    _ = save_text(client, "WM-90", "healthy", serial, text)
+  }
+
+  [("A1", "AB11CDx."), ("A2", "AB22CDx."), ("A3", "AB31CDy.")].map(
+    ((serial, text)) => save_text(client, "WM-9", "healthy", serial, text)
+  )
+}
+
+fn expect_replaced_by(reply: Reply, new_id: Str) {
+  expect_conflict(reply, "relabeled")
+  expect reply.text_at("message").contains(new_id)
+}
+
+test "a relabeled dump is repaired only under its new id, and its saved repair stays"
+    with scenarios {
+  with_server(() => {
+    (ann, sam) = (hire("ann"), hire("sam", "senior"))
+    _ = save_two_models(ann)
+    d = save_text(ann, "WM-90", "damaged", "", "??97C?z!")
+    retrying = ann.with_header("idempotency-key", "1")
+    first = repair(retrying, d)
+    expect first.status() == 201 and ann.get(first.text_at("file")).body == "XY97ZZz."
+
+    d2 = expect_relabeled(sam, d, `{"model": "WM-9"}`, "WM-9 damaged null")
+    expect_replaced_by(repair(ann, d), d2)
+    expect_replaced_by(repair(ann, d, donor: "nothing"), d2)
+    again = repair(retrying, d)
+    expect again.status() == 201 and again.body == first.body
+    expect ids_in(ann.get("/dumps?condition=repaired")) == [first.text_at("id")]
+    made = repair(ann, d2)
+    expect made.status() == 201 and ann.get(made.text_at("file")).body == "AB97CDz."
+
+    power_loss()
+    start([])
+    expect_replaced_by(repair(ann, d), d2)
+    expect ann.get("/repairs/{first.text_at("id")}").body == first.body
+    expect ann.get(first.text_at("file")).body == "XY97ZZz."
+  })
+}
+
 type Appliance = washer | dryer
 
 data PlainDump {
