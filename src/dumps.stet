@@ -33,6 +33,7 @@ data DumpView {
   saved_by: Text,
   saved_at: Moment,
   withdrawal: WithdrawalView?,
+  relabeled_as: Text?,
 }
 
 DumpView is Json { writes_null = true }
@@ -45,7 +46,19 @@ fn view(state: State, id: Str, saved: Dump) -> DumpView {
     saved_at: row.saved_at,
   })
 
-  DumpView { id, model, length, condition, serial, sha256, saved_by, saved_at, withdrawal }
+  relabeled_as = state.relabelings.get(id)
+  DumpView {
+    id,
+    model,
+    length,
+    condition,
+    serial,
+    sha256,
+    saved_by,
+    saved_at,
+    withdrawal,
+    relabeled_as,
+  }
 }
 
 fn label_in(field: Str, typed: Str) -> Label {
@@ -228,7 +241,7 @@ fn relabel(caller: Staff<Text>, request: Request, id: Str, sent: NewLabels) -> R
   })
 }
 
-// Saves a dump's bytes again under `new_id`, and withdraws it if it's healthy.
+// Saves a dump's bytes again under `new_id`, records that, and withdraws it if it's healthy.
 fn save_relabeled(
   edit state: State,
   id: Str,
@@ -306,6 +319,7 @@ fn save_relabeled(
   // This is asked first, since a new repaired dump withdraws its copies for another reason.
   needs_withdrawal = earlier.condition is :healthy and not state.withdrawals.has(id)
   save_labeled(edit state, new_id, Dump { ..relabeled, saved_by, saved_at }, state.bytes_of(id))
+  if not state.relabelings.has(id) { state.relabelings.insert(id, new_id) }
   if needs_withdrawal {
     state.withdrawals.put(id, Withdrawal { reason: "relabeled as {new_id}", saved_by, saved_at })
   }

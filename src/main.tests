@@ -1173,16 +1173,18 @@ fn expect_relabeled(sam: TestClient, id: Str, labels: Str, expected: Str) -> Tex
   made = relabel(sam, id, labels)
   expect made.status() == 201 and labels_in(made) == expected
   expect made.text_at("saved_by") == "sam" and made.json_at("withdrawal") == "null"
+  expect made.json_at("relabeled_as") == "null" and before.json_at("relabeled_as") == "null"
   new_id = made.text_at("id")
   expect sam.get("/dumps/{new_id}").body == made.body and ids_in(sam.get("/dumps"))[0] == new_id
   expect file(sam, new_id) == file(sam, id) and made.text_at("sha256") == before.text_at("sha256")
 
   after = sam.get("/dumps/{id}")
+  expect after.text_at("relabeled_as") == new_id and sam.get("/dumps").body.contains(after.body)
   if before.text_at("condition") == "healthy" and before.json_at("withdrawal") == "null" {
     expect labels_in(after) == labels_in(before) and after.text_at("withdrawal.saved_by") == "sam"
     expect after.text_at("withdrawal.reason") == "relabeled as {new_id}"
   } else {
-    expect after.body == before.body
+    expect after.body.replace(json.quote(new_id), "null") == before.body
   }
 
   new_id
@@ -1547,6 +1549,7 @@ data PlainDump {
   read: Read,
   condition: Condition,
   is_withdrawn: Bool = false,
+  relabeled_as: Text? = none,
 }
 
 data PlainMark { id: Text, appliance: Appliance, mark: Mark }
@@ -1645,7 +1648,9 @@ fn PlainShop.relabel(edit self, client: TestClient, pick: u8, sent: SentLabels) 
   if wanted == earlier { return expect_conflict(reply, "same_labels") }
 
   @expect_saved(reply, wanted.appliance, wanted.read, wanted.condition)
-  if reply.status() == 201 and earlier.condition is :healthy { @dumps[at].is_withdrawn = true }
+  if reply.status() != 201 { return }
+  if earlier.condition is :healthy { @dumps[at].is_withdrawn = true }
+  if earlier.relabeled_as is none { @dumps[at].relabeled_as = reply.text_at("id") }
 }
 
 fn PlainShop.correct(edit self, client: TestClient, appliance: Appliance, mark: Mark) {
@@ -1804,6 +1809,7 @@ test "the server saves and sends what a plain model does" (
       expect labels_in(shown)
         == "{saved.appliance.name.upper_ascii()} {saved.condition.name} {serial}"
       expect (shown.json_at("withdrawal") != "null") == saved.is_withdrawn
+      expect shown.json_at("relabeled_as") == json.encode(saved.relabeled_as)
     }
   })
 }

@@ -66,6 +66,8 @@ pub type State {
   pub checksums: store.Table<(Layout, Text), Checksum> = store.Table(),
   // By the dump's id.
   pub withdrawals: store.Table<Text, Withdrawal> = store.Table(),
+  // The id of the dump that a relabeling saved, by the old dump's id.
+  pub relabelings: store.Table<Text, Text> = store.Table(),
 }
 
 pub State is store.Tables
@@ -217,7 +219,7 @@ pub State is saved_state.Stored {
 
   fn rules(before: State, after: State, edit tx: Tx) {
     // A new table won't compile until it's listed here.
-    State { dumps, contents, reports, corrections, checksums, withdrawals } = after
+    State { dumps, contents, reports, corrections, checksums, withdrawals, relabelings } = after
 
     labels_stay = dumps.all_old_rows(before.dumps, _ => false)
     kept_labels_stay = tx.keeps_rule("a dump's labels never change", labels_stay)
@@ -230,6 +232,10 @@ pub State is saved_state.Stored {
     reports_stay = reports.all_old_rows(before.reports, _ => false)
     kept_reports_stay = tx.keeps_rule("a repair's report never changes", reports_stay)
     proved require kept_reports_stay
+
+    relabelings_stay = relabelings.all_old_rows(before.relabelings, _ => false)
+    kept_relabelings_stay = tx.keeps_rule("a dump's relabeled_as never changes", relabelings_stay)
+    proved require kept_relabelings_stay
 
     repairs_are_labeled =
       reports.all_changes(before.reports, (id, _, _) => dumps.get(id)?.condition == :repaired)

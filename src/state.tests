@@ -25,12 +25,15 @@ fn add_repair_file(edit state: State, id: Str, donor: Str, file: [u8], findings:
   state.reports.insert(id, Report { damaged: "damaged", donor, boards: 1, findings })
 }
 
-// Returns the rule that this edit breaks, in a shop that has one dump in each condition.
+// Returns the rule that this edit breaks, in a shop that has a dump in each condition, and one that
+// has been relabeled.
 fn broken_rule(role: Role = :owner, make_edit: fn(edit State)) -> Text? {
   var before = State {}
   before.add_dump("healthy", sample(:healthy), [1, 2])
   before.add_dump("damaged", sample(:damaged), [3, 4])
   add_repair(edit before, "repaired", donor: "healthy")
+  before.add_dump("mislabeled", Dump { ..sample(:damaged), serial: "S1" }, [3, 4])
+  before.relabelings.insert("mislabeled", "damaged")
 
   var after = copy before, tx = saved_state.fake_tx("ann", Moment.epoch(), role.rank)
   make_edit(edit after)
@@ -54,6 +57,12 @@ test "a dump's bytes never change" {
 
 test "a repair's report never changes" {
   expect broken_rule(state => state.reports.remove("repaired")) == "a repair's report never changes"
+}
+
+test "a dump's relabeled_as never changes" {
+  rule = "a dump's relabeled_as never changes"
+  expect broken_rule(state => state.relabelings.put("mislabeled", "healthy")) == rule
+  expect broken_rule(state => state.relabelings.remove("mislabeled")) == rule
 }
 
 test "a donor is a healthy dump of the same model and length" {
