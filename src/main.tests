@@ -1690,8 +1690,15 @@ fn is_listed(reply: Reply, field: Str, at: Int) -> Bool {
 
 fn PlainShop.repair(edit self, client: TestClient, appliance: Appliance, customer: Read) {
   @upload(client, appliance, customer, :damaged)
-  damaged = @dumps[@dumps.size - 1].id
+  @repair_saved(client, @dumps[@dumps.size - 1])
+}
+
+fn PlainShop.repair_saved(edit self, client: TestClient, saved: PlainDump) {
+  PlainDump { id: damaged, appliance, read: customer, .. } = saved
   var reply = repair(client, damaged)
+  if saved.relabeled_as is some(new_id) { return expect_replaced_by(reply, new_id) }
+  if saved.condition is not :damaged { return expect_conflict(reply, "not_damaged") }
+
   healthy = @evidence(appliance).map(it => it.read)
   donor = healthy.last() else return expect_conflict(reply, "no_donor")
   if @evidence(appliance).last_where(it => it.read.bits == customer.bits) is some(twin) {
@@ -1750,6 +1757,7 @@ type Action =
   | remove_checksum(u8)
   | repair(Appliance, Read)
   | repair_copy(u8, Serial?)
+  | repair_saved(u8)
   | lose_power
 
 fn PlainShop.act(edit self, client: TestClient, action: Action) {
@@ -1777,6 +1785,9 @@ fn PlainShop.act(edit self, client: TestClient, action: Action) {
     }
     :repair(appliance, customer) => @repair(client, appliance, customer)
     :repair_copy(pick, serial) => @repair_copy(client, pick, serial)
+    :repair_saved(pick) => if not @dumps.is_empty() {
+      @repair_saved(client, @dumps[Int(pick) % @dumps.size])
+    }
     :lose_power => {
       power_loss()
       start([])
@@ -1801,6 +1812,10 @@ test "the server saves and sends what a plain model does" (
     for rule in checks { shop.declare(owner, :washer, rule) }
     for action in actions { shop.act(owner, action) }
     for appliance in Appliance.all { shop.repair(owner, appliance, last) }
+    for saved in shop.dumps.filter(it => it.relabeled_as is not none) {
+      shop.repair_saved(owner, saved)
+    }
+
     expect ids_in(owner.get("/dumps")) == shop.dumps.map(it => it.id).reversed()
     for saved in shop.dumps {
       expect file(owner, saved.id) == plain.bytes_for(saved.read.bits)

@@ -243,6 +243,15 @@ pub State is saved_state.Stored {
       tx.keeps_rule("a repair file is labeled as repaired", repairs_are_labeled)
     proved require kept_repairs_are_labeled
 
+    no_relabeled_is_repaired = reports.all_changes(before.reports, (_, _, new) => {
+      report = new else return true
+      not relabelings.has(report.damaged)
+    })
+
+    kept_no_relabeled_is_repaired =
+      tx.keeps_rule("a relabeled dump isn't repaired", no_relabeled_is_repaired)
+    proved require kept_no_relabeled_is_repaired
+
     no_repair_is_healthy = dumps.all_changes(before.dumps, (_, _, new) => {
       labels = new else return true
       labels.condition is not :healthy or not before.comes_from_repair(labels)

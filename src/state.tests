@@ -65,6 +65,14 @@ test "a dump's relabeled_as never changes" {
   expect broken_rule(state => state.relabelings.remove("mislabeled")) == rule
 }
 
+test "a relabeled dump isn't repaired" {
+  expect broken_rule(state => state.relabelings.insert("damaged", "healthy")) is none
+  expect broken_rule(state => {
+    state.relabelings.insert("damaged", "healthy")
+    add_repair(edit state, "new", donor: "healthy")
+  }) == "a relabeled dump isn't repaired"
+}
+
 test "a donor is a healthy dump of the same model and length" {
   rule = "a donor is a healthy dump of the same model and length"
   expect broken_rule(state => add_repair(edit state, "new", donor: "healthy")) is none
