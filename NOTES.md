@@ -27,6 +27,8 @@
     withdraws nothing.
 15. No declaration takes a dump out of the evidence unless its request allowed that, whatever was
     uploaded or reinstated while it was being worked out.
+16. Once a dump has `relabeled_as`, that never changes, and no new repair of the dump is saved, even
+    one that was being worked out already.
 
 ## Other rules
 - A server is one shop, and all of its people see every dump, map and repair.

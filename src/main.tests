@@ -1404,7 +1404,11 @@ test "a repair never misses a relabeling that was saved before it" with scenario
   with_server(() => {
     (ann, sam) = (hire("ann"), hire("sam", "senior"))
     (donor, damaged) = (save_three_boards(ann)[2], save(ann, "damaged", "??97C?z."))
-    (id, labels) = each((donor, `{"model":"DW-7"}`), (damaged, `{"condition":"healthy"}`))
+    (id, labels) = each(
+      (donor, `{"model":"DW-7"}`),
+      (damaged, `{"model":"DW-7"}`),
+      (damaged, `{"condition":"healthy"}`),
+    )
     replies = simulate(only: [], () => tasks.map_index(2, task => {
       if task == 0 { repair(ann, damaged, donor) } else { relabel(sam, id, labels) }
     }))
@@ -1413,8 +1417,10 @@ test "a repair never misses a relabeling that was saved before it" with scenario
     expect relabeled.status() == 201
     if made.status() == 201 {
       expect made.text_at("id") < relabeled.text_at("id")
+    } else if id == damaged {
+      expect_replaced_by(made, relabeled.text_at("id"))
     } else if made.text_at("error") != "map_changed" {
-      expect_conflict(made, if id == donor { "donor_not_healthy" } else { "still_evidence" })
+      expect_conflict(made, "donor_not_healthy")
     }
   })
 }

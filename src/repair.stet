@@ -200,6 +200,7 @@ pub fn draft(state: State, damaged: Str, wanted_donor: Text?) -> Draft {
   }
 
   customer = state.dumps.get(damaged) else fail error.not_found("there's no such dump")
+  state.refuse_if_relabeled(damaged)
   if customer.condition is not :damaged {
     fail error.conflict("only a damaged dump can be repaired", code: "not_damaged")
   }
@@ -224,8 +225,8 @@ pub fn draft(state: State, damaged: Str, wanted_donor: Text?) -> Draft {
   Draft { bytes, report, sha256, map, known, read_from: proof_only(state) }
 }
 
-// Saves a draft's file as a repaired dump, and its report under the same id. The evidence is
-// checked here, inside the change, where no upload or reinstatement can come between.
+// Saves a draft's file as a repaired dump, and its report under the same id. The dump and the
+// evidence are checked here, inside the change, where no other request can come between.
 pub fn save(
   edit state: State,
   id: Str,
@@ -265,6 +266,7 @@ pub fn save(
     }
   }
 
+  state.refuse_if_relabeled(made.report.damaged)
   customer = state.labels_of(made.report.damaged)
   if not made.map.is_current(state, customer.layout(), made.known) {
     fail error.conflict("the map changed meanwhile, so ask again", code: "map_changed")

@@ -1,4 +1,5 @@
 // The stored data, and the rules that every change to it follows.
+import error
 import server/saved_state { Tx }
 import server/store
 import ./byte_map { Correction }
@@ -110,6 +111,19 @@ pub fn State.bytes_of(self, id: Str) -> List<u8> {
   claim @contents.row(id) == result
 
   @contents.get(id) else panic("every dump has its bytes")
+}
+
+// Once a dump has been relabeled, its own labels are known to be wrong.
+pub fn State.refuse_if_relabeled(self, id: Str) {
+  claim fails == (@relabelings.row(id) is not none)
+
+  if @relabelings.get(id) is some(new_id) {
+    // The store made this id, so it's safe to log and to send.
+    fail error.conflict(
+      error.any_text("this dump was relabeled as {new_id}, so use that one"),
+      code: "relabeled",
+    )
+  }
 }
 
 // Returns a map's checksums, oldest first.
