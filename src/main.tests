@@ -1547,6 +1547,29 @@ test "a relabeled dump is repaired only under its new id, and its saved repair s
   })
 }
 
+fn expect_ambiguous_plus(reply: Reply, field: Str) {
+  expect reply.status() == 400 and reply.text_at("error") == "ambiguous_plus"
+  expect reply.text_at("field") == field and reply.text_at("message").contains("%2B")
+}
+
+test "a model isn't saved as another for want of its plus" with scenarios {
+  with_server(() => {
+    ann = hire("ann")
+    for model in ["WM-9+", "WM-9+%20"] {
+      expect_ambiguous_plus(upload(ann, "model={model}&condition=damaged", "abc"), "model")
+    }
+
+    expect_ambiguous_plus(ann.get("/dumps?model=WM-9+"), "model")
+    expect_ambiguous_plus(upload(ann, "model=WM-9&condition=damaged&serial=+7", "abc"), "serial")
+    expect ids_in(ann.get("/dumps")) == []
+
+    for (sent, model) in [("WM-9%2B", "WM-9+"), ("WM+9", "WM 9"), ("WM-9%20", "WM-9")] {
+      saved = upload(ann, "model={sent}&condition=damaged", "abc")
+      expect saved.status() == 201 and saved.text_at("model") == model
+    }
+  })
+}
+
 type Appliance = washer | dryer
 
 data PlainDump {
