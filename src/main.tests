@@ -1570,6 +1570,61 @@ test "a model isn't saved as another for want of its plus" with scenarios {
   })
 }
 
+// Pieces of a label in a query, each with what it's read as.
+table Piece    | sent: Str | read: Str {
+  letter       | "z"       | "Z"
+  bare_plus    | "+"       | " "
+  escaped_plus | "%2B"     | "+"
+  space        | "%20"     | " "
+  tab          | "%09"     | "\t"
+  bad_escape   | "%"       | "%"
+}
+
+// Checks the reply to a label that was sent in these pieces, and returns the label if it's taken.
+fn expect_label_read(reply: Reply, field: Str, pieces: [Piece]) -> Text? {
+  var kept = copy pieces
+  while kept.first()?.read is some(" " | "\t") { _ = kept.remove(0) }
+  while kept.last()?.read is some(" " | "\t") { _ = kept.pop() }
+
+  if kept.count(it => it is :bare_plus) < pieces.count(it => it is :bare_plus) {
+    expect_ambiguous_plus(reply, field)
+    return none
+  }
+
+  if kept.is_empty() or kept.has(:tab) {
+    expect reply.status() == 400 and reply.text_at("field") == field
+    expect reply.text_at("error") != "ambiguous_plus"
+    return none
+  }
+
+  kept.map(it => it.read).join("")
+}
+
+test "a label in a query loses nothing but the blanks at its ends, or is refused" with scenarios {
+  set_time_limit(120s)
+  with_server(() => {
+    owner = log_in("owner")
+    var labels: List<List<Piece>> = [[]]
+    for _ in 0..4 {
+      labels = labels.flat_map(start => Piece.all.map(next => start + [next]))
+      for pieces in labels {
+        sent = pieces.map(it => it.sent).join("")
+        as_serial = upload(owner, "model=m&condition=damaged&%73erial={sent}", "abc")
+        if expect_label_read(as_serial, "serial", pieces) is some(serial) {
+          expect as_serial.text_at("serial") == serial
+        }
+
+        as_model = upload(owner, "model={sent}&condition=damaged", "abc")
+        listed = owner.get("/dumps?limit=1&model={sent}")
+        _ = expect_label_read(listed, "model", pieces)
+        if expect_label_read(as_model, "model", pieces) is some(model) {
+          expect as_model.text_at("model") == model and ids_in(listed) == [as_model.text_at("id")]
+        }
+      }
+    }
+  })
+}
+
 type Appliance = washer | dryer
 
 data PlainDump {
