@@ -84,9 +84,9 @@ fn has_raw_body(request: Request) -> Bool {
     and request.header("content-range") is none
 }
 
-fn query_of(request: Request) -> List<url.Param> {
-  url.parse_query(request.target().cut('?').1 else "")
-}
+fn raw_query(request: Request) -> Str { request.target().cut('?').1 else "" }
+
+fn query_of(request: Request) -> List<url.Param> { url.parse_query(raw_query(request)) }
 
 // The library skips a name that isn't one of a query's fields, which would hide a typing mistake.
 fn refuse_unknown_names(request: Request, known: [Text]) {
@@ -95,6 +95,21 @@ fn refuse_unknown_names(request: Request, known: [Text]) {
   if query_of(request).first_where(sent => not known.has(sent.name)) is some(unknown) {
     refusal = error.bad_request("this route takes no such name in its query", code: "unknown_name")
     fail error.with_field(refusal, unknown.name)
+  }
+}
+
+// A query's bare + is a space, so at either end of a label it would be trimmed without a trace.
+fn refuse_trimmed_plus(request: Request) {
+  as_pluses = url.parse_query(raw_query(request).replace("+", "%2B"))
+  for at, sent in query_of(request) {
+    if sent.name is "model" | "serial"
+        and sent.value.trim().size < as_pluses[at].value.trim().size {
+      refusal = error.bad_request(
+        "a bare + is read as a space, so send a plus as %2B",
+        code: "ambiguous_plus",
+      )
+      fail error.with_field(refusal, sent.name)
+    }
   }
 }
 
@@ -148,6 +163,11 @@ fn upload(caller: SignedIn<Text>, request: Request, labels: Labels, body: http.B
     )
   }
 
+  refuse_trimmed_plus(request) catch e {
+    // An earlier version may have saved this upload, and only a write recognizes a retry.
+    return database.write(request, caller, (_, _) => fail e)
+  }
+
   model = label_in("model", labels.model)
   refuse_dot_segment(model)
   serial = optional_label_in("serial", labels.serial)
@@ -185,6 +205,7 @@ DumpPage is Json { writes_null = true }
 
 fn list(_: SignedIn<Text>, request: Request, wanted: Wanted) -> DumpPage {
   refuse_unknown_names(request, known: ["model", "condition", "from", "limit"])
+  refuse_trimmed_plus(request)
   model = optional_label_in("model", wanted.model)
   database.read(request, state => {
     page = if model is some(name) {

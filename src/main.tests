@@ -121,7 +121,7 @@ fn upload(client: TestClient, labels: Str, bytes: [u8]) -> Reply {
 
 test "a dump is saved with its labels, in one spelling" with scenarios {
   with_server(() => {
-    saved = upload(hire("ann"), "model=+wm-100&condition=healthy&serial=a1", "abc")
+    saved = upload(hire("ann"), "model=%20wm-100&condition=healthy&serial=a1", "abc")
     expect saved.status() == 201
     expect saved.text_at("model") == "WM-100" and saved.text_at("serial") == "A1"
     expect saved.text_at("condition") == "healthy" and saved.int_at("length") == 3
@@ -1582,6 +1582,12 @@ table Piece    | sent: Str | read: Str {
 
 // Checks the reply to a label that was sent in these pieces, and returns the label if it's taken.
 fn expect_label_read(reply: Reply, field: Str, pieces: [Piece]) -> Text? {
+  if pieces.has(:bad_escape) {
+    expect reply.status() == 400 and reply.text_at("field") == field
+    expect reply.text_at("message").contains("malformed percent escape")
+    return none
+  }
+
   var kept = copy pieces
   while kept.first()?.read is some(" " | "\t") { _ = kept.remove(0) }
   while kept.last()?.read is some(" " | "\t") { _ = kept.pop() }

@@ -108,6 +108,8 @@ try:
     crowded = "/dumps?model=big&condition=healthy" + "&x" * 15_000
     for body in [board(0), None]:
         assert json.loads(call(crowded, body, 400))["field"] == "x"
+        refusal = json.loads(call("/dumps?condition=healthy&model=big" + "+" * 30_000, body, 400))
+        assert refusal["error"] == "ambiguous_plus"
 
     learned = timed(f"/maps/big/{LENGTH}")
     assert learned["boards"] == BOARDS
