@@ -1631,6 +1631,46 @@ test "a label in a query loses nothing but the blanks at its ends, or is refused
   })
 }
 
+fn repair_same_board(client: TestClient, damaged: Str, is_allowed: Bool = true) -> Reply {
+  body = json.object().put("damaged", damaged).put("allow_same_board", is_allowed)
+  client.post("/repairs", body.finish())
+}
+
+fn expect_same_board(reply: Reply, id: Str) {
+  expect_conflict(reply, "same_board")
+  expect reply.text_at("message").contains(id)
+}
+
+test "a board that's in its own evidence is repaired only on request" with scenarios {
+  with_server(() => {
+    (ann, sam) = (hire("ann"), hire("sam", "senior"))
+    healthy = save_two_models(ann)
+    x = save_text(ann, "WM-9", "healthy", "C4", "??47C?z!")
+    e = save_text(ann, "WM-9", "damaged", "c4", "??48C?z!")
+    expect_same_board(repair(ann, e), x)
+    expect_same_board(repair(ann, e, donor: healthy[0]), x)
+    expect ids_in(ann.get("/dumps?condition=repaired")) == []
+    expect sam.put("/dumps/{x}/withdrawal", `{}`).status() == 204
+    made = repair(ann, e)
+    expect made.status() == 201 and made.text_at("donor") == healthy[2]
+    expect ann.get(made.text_at("file")).body == "AB48CDz."
+
+    f = save_text(ann, "WM-9", "damaged", "A1", "??13C?x!")
+    expect_same_board(repair(ann, f), healthy[0])
+    expect_same_board(repair_same_board(ann, f, is_allowed: false), healthy[0])
+    allowed = repair_same_board(ann, f)
+    expect allowed.status() == 201 and allowed.text_at("donor") == healthy[2]
+    expect ann.get(allowed.text_at("file")).body == "AB13CDx."
+
+    twin = save_text(ann, "WM-9", "damaged", "A2", "AB22CDx.")
+    expect_still_evidence(repair(ann, twin), healthy[1])
+    expect_still_evidence(repair_same_board(ann, twin), healthy[1])
+
+    other_model = repair(ann, save_text(ann, "WM-90", "damaged", "A1", "??13Z?x!"))
+    expect other_model.status() == 201 and ann.get(other_model.text_at("file")).body == "XY13ZZx."
+  })
+}
+
 type Appliance = washer | dryer
 
 data PlainDump {
