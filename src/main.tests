@@ -1847,9 +1847,18 @@ fn PlainShop.repair_saved(edit self, client: TestClient, saved: PlainDump) {
   }
 
   (bytes, checks) = (plain.bytes_for(read.bits), @checks.filter(it => it.appliance == appliance))
+  var body = json.object().put("damaged", damaged)
   if checks.first_where(it => not it.rule.passes(bytes)) is some(oldest) {
     expect_bad_checksum(reply, oldest.id)
+    expect_bad_checksum(repair_same_board(client, damaged), oldest.id)
+    body = body.put("allow_bad_checksum", true)
     reply = repair_anyway(client, damaged)
+  }
+
+  if customer.serial is not none
+      and @evidence(appliance).last_where(it => it.read.serial == customer.serial) is some(newest) {
+    expect_same_board(reply, newest.id)
+    reply = client.post("/repairs", body.put("allow_same_board", true).finish())
   }
 
   expect reply.int_at("boards") == plain.boards_among(healthy)

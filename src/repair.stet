@@ -234,6 +234,7 @@ pub fn save(
   saved_by: Str,
   saved_at: Moment,
   allow_bad_checksum: Bool = false,
+  allow_same_board: Bool = false,
 ) {
   claim if succeeds {
     state.contents.row(id) == made.bytes and state.reports.row(id) == made.report
@@ -262,6 +263,19 @@ pub fn save(
           and not checksum.passes(made.bytes) {
         allow_bad_checksum
           and any shown in made.report.checksums { shown.declared.id == key and not shown.passes() }
+      }
+    }
+  }
+
+  // The harm: another read of the broken board makes its damage look like unit bytes.
+  claim if succeeds
+      and not allow_same_board
+      and (old state).keeps_dumps_of(made.read_from)
+      and state.dumps.row(made.report.damaged) is some(damaged)
+      and damaged.serial is some(serial) {
+    every other: Text {
+      if evidence.is_evidence(old state, damaged.layout(), other) {
+        state.dumps.row(other) is some(read) and read.serial != serial
       }
     }
   }

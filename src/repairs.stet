@@ -66,18 +66,26 @@ fn view(id: Str, report: Report) -> RepairView {
   }
 }
 
-data NewRepair is Json { damaged: Text, donor: Text?, allow_bad_checksum: Bool = false }
+data NewRepair is Json {
+  damaged: Text,
+  donor: Text?,
+  allow_bad_checksum: Bool = false,
+  allow_same_board: Bool = false,
+}
 
 fn create(caller: SignedIn<Text>, request: Request, new: NewRepair) -> Response {
   // What's saved is the repair that was asked for, and the reply is made from what was saved.
-  claim before repair.save(_, _, made, _, _, is_allowed) {
+  claim before repair.save(_, _, made, _, _, allow_bad_checksum, allow_same_board) {
     made.report.damaged == new.damaged
       and (new.donor is none or new.donor == made.report.donor)
-      and is_allowed == new.allow_bad_checksum
+      and allow_bad_checksum == new.allow_bad_checksum
+      and allow_same_board == new.allow_same_board
   }
 
   claim before view(shown, report) {
-    any repair.save(_, saved, made, _, _, _) returned _ { saved == shown and made.report == report }
+    any repair.save(_, saved, made, _, _, _, _) returned _ {
+      saved == shown and made.report == report
+    }
   }
 
   // Learning a map reads all of its evidence, so it's done before the change, which others wait
@@ -92,7 +100,15 @@ fn create(caller: SignedIn<Text>, request: Request, new: NewRepair) -> Response 
 
   database.write(request, caller, (state, tx) => {
     id = tx.new_id()
-    repair.save(edit state, id, draft, accounts.name_of_caller(tx), tx.now, new.allow_bad_checksum)
+    repair.save(
+      edit state,
+      id,
+      draft,
+      accounts.name_of_caller(tx),
+      tx.now,
+      new.allow_bad_checksum,
+      new.allow_same_board,
+    )
     Created(view(id, draft.report)).respond()
   })
 }
