@@ -29,6 +29,8 @@
     uploaded or reinstated while it was being worked out.
 16. Once a dump has `relabeled_as`, that never changes, and no new repair of the dump is saved, even
     one that was being worked out already.
+17. No repair is saved while its evidence has the customer's serial, unless its request allowed
+    that, whatever came in while it was being worked out.
 
 ## Other rules
 - A server is one shop, and all of its people see every dump, map and repair.
@@ -50,8 +52,9 @@
   healthy.
 - Only a dump that's labeled damaged can be repaired. If no donor is named, it's the newest dump in
   evidence.
-- `still_evidence` comes after a repair's other refusals, so a copy that arrives while the repair is
-  being worked out gives `map_changed`.
+- A repair's last refusals are, in order: `map_changed`, `still_evidence`, `bad_checksum` and
+  `same_board`. So a copy, or a read of the same board, that arrives while the repair is being
+  worked out gives `map_changed`. A relabeling of the damaged dump meanwhile gives `relabeled`.
 - An upload as healthy gets 409 `repaired` if it has the bytes of any repaired dump, or the model
   and serial of one. A healthy dump that was saved before its board's repair stays evidence, even if
   the repair gives the same bytes.
@@ -73,9 +76,9 @@
   worked out, it gets 409 `map_changed`, and can be asked for again.
 - A checksum that's declared or removed while a repair is being worked out gives `map_changed`. The
   upload or withdrawal of a failing dump doesn't, since that dump isn't evidence.
-- A failing dump links no boards, causes no `still_evidence`, and has no say in whether a new
-  checksum agrees. A map whose healthy dumps all fail has no evidence, so it takes no correction or
-  checksum, though those that it has can be removed.
+- A failing dump links no boards, causes no `still_evidence` or `same_board`, and has no say in
+  whether a new checksum agrees. A map whose healthy dumps all fail has no evidence, so it takes no
+  correction or checksum, though those that it has can be removed.
 - An upload as repaired withdraws failing copies too, so removing a checksum doesn't bring them back.
 - The same checksum can be declared twice, and each counts toward the 32. A negative `start`, `end`
   or `at` in one gets `bad_stretch`.

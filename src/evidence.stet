@@ -2,7 +2,7 @@
 import ./boards
 import ./byte_map { Correction, Kind }
 import ./checksums { Checksum, Declared }
-import ./dump { Dump, Layout }
+import ./dump { Dump, Label, Layout }
 import ./state { SavedCorrection, State }
 import ./verdicts { Verdicts }
 
@@ -217,6 +217,14 @@ pub fn learn(state: State, layout: Layout, known: Verdicts) -> LearnedMap {
     boards: board_count,
     kinds,
   }
+}
+
+pub fn LearnedMap.newest_with_serial(self, state: State, serial: Label) -> Text? {
+  claim if result is none {
+    every id in @evidence { state.dumps.row(id) is some(read) and read.serial != serial }
+  }
+
+  @evidence.last_where(id => state.labels_of(id).serial == serial)
 }
 
 // Returns whether nothing that this map came from has changed.

@@ -663,13 +663,13 @@ test "a dump isn't repaired until its healthy copies are withdrawn" with scenari
   })
 }
 
-test "neither a board's other reads nor copies outside the evidence stop its repair"
+test "neither copies outside the evidence nor allowed reads of its board stop a repair"
     with scenarios {
   with_server(() => {
     ann = hire("ann")
     _ = [save(ann, "healthy", "C1", serial: "S1"), save(ann, "healthy", "K9.")]
     _ = [save(ann, "damaged", "K9"), save(ann, "repaired", "K9")]
-    expect repair(ann, save(ann, "damaged", "K9", serial: "S1")).status() == 201
+    expect repair_same_board(ann, save(ann, "damaged", "K9", serial: "S1")).status() == 201
   })
 }
 
@@ -1671,6 +1671,59 @@ test "a board that's in its own evidence is repaired only on request" with scena
   })
 }
 
+test "same_board names the newest read in the evidence, and comes after bad_checksum"
+    with scenarios {
+  with_server(() => {
+    owner = log_in("owner")
+    shop = SummedShop(owner)
+    reads = ["10 20 30 60 08 01 44 4d 00 7e", "10 20 30 60 08 01 45 4e 00 7e"].map(
+      hex => save_board(owner, "wm-7", "healthy", "S1", hex)
+    )
+
+    // One of these fails a checksum, and the other has another length.
+    for hex in [blank, "10"] { _ = save_board(owner, "wm-7", "healthy", "S1", hex) }
+    unsound = save_board(owner, "wm-7", "damaged", "S1", "10 20 ff ff ff 01 55 5e 00 7e")
+    expect_bad_checksum(repair(owner, unsound), shop.second)
+    expect_bad_checksum(repair_same_board(owner, unsound), shop.second)
+    for newest in reads.reversed() {
+      expect_same_board(repair_anyway(owner, unsound), newest)
+      expect owner.put("/dumps/{newest}/withdrawal", `{}`).status() == 204
+    }
+
+    retrying = owner.with_header("idempotency-key", "1")
+    made = repair_anyway(retrying, unsound)
+    expect made.status() == 201
+    expect owner.delete("/dumps/{reads[0]}/withdrawal").status() == 204
+    expect_same_board(repair_anyway(owner, unsound), reads[0])
+    expect repair_anyway(retrying, unsound).body == made.body
+  })
+}
+
+test "a repair isn't saved after a read of its board that came meanwhile" with scenarios {
+  with_server(() => {
+    (ann, sam) = (hire("ann"), hire("sam", "senior"))
+    _ = save_three_boards(ann)
+    withdrawn = save(ann, "healthy", "??47C?z!", serial: "C4")
+    expect sam.put("/dumps/{withdrawn}/withdrawal", `{}`).status() == 204
+    damaged = save(ann, "damaged", "??48C?z!", serial: "C4")
+    replies = simulate(only: [], () => tasks.map_index(2, task => {
+      if task == 0 { return repair(ann, damaged) }
+      expect sam.delete("/dumps/{withdrawn}/withdrawal").status() == 204
+      sam.get("/dumps?condition=repaired")
+    }))
+
+    (made, saved_by_then) = (replies[0], ids_in(replies[1]))
+    expect ids_in(ann.get("/dumps?condition=repaired")) == saved_by_then
+    if made.status() == 201 {
+      expect saved_by_then == [made.text_at("id")]
+      expect ann.get(made.text_at("file")).body == "AB48CDz."
+    } else {
+      expect made.status() == 409 and made.text_at("error") is "map_changed" | "same_board"
+      expect saved_by_then == []
+    }
+  })
+}
+
 type Appliance = washer | dryer
 
 data PlainDump {
@@ -1979,6 +2032,7 @@ fn set_up_shop(name: Str) -> Customer {
   damaged = upload(technician, "model={name}&condition=damaged&serial={name}", "abd").text_at("id")
   _ = repair(technician, damaged, donor)
   _ = repair_anyway(technician, damaged, is_allowed: false)
+  _ = repair_same_board(technician, damaged)
   _ = correct(senior, 0, 2, "unit", "{name}/3")
   checksum = declare_each_method(senior, name)[0].text_at("id")
   _ = senior.delete("/maps/{name}/22/checksums/{checksum}")

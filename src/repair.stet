@@ -306,6 +306,18 @@ pub fn save(
     )
   }
 
+  if not allow_same_board
+      and customer.serial is some(serial)
+      and made.map.newest_with_serial(state, serial) is some(read) {
+    // The store made this id too.
+    fail error.conflict(
+      error.any_text(
+        "healthy dump {read} has the same serial: have it withdrawn, or send allow_same_board"
+      ),
+      code: "same_board",
+    )
+  }
+
   labels = Dump { ..customer, condition: :repaired, sha256: made.sha256, saved_by, saved_at }
   state.add_dump(id, labels, made.bytes)
   state.reports.insert(id, made.report)

@@ -44,8 +44,9 @@ def timed(path, body=None, expected=200):
     return json.loads(contents)
 
 
-def upload(condition, contents, model="big"):
-    return json.loads(call(f"/dumps?model={model}&condition={condition}", contents, 201))["id"]
+def upload(condition, contents, model="big", serial=""):
+    labels = f"model={model}&condition={condition}&serial={serial}"
+    return json.loads(call(f"/dumps?{labels}", contents, 201))["id"]
 
 
 # Every even byte is fixed, and every odd one belongs to the unit.
@@ -133,6 +134,12 @@ try:
     twin = upload("healthy", board(55_000))
     refusal = timed("/repairs", {"damaged": upload("damaged", board(55_000))}, 409)
     assert refusal["error"] == "still_evidence" and twin in refusal["message"]
+
+    read = upload("healthy", board(56_000), serial="S" * 100)
+    same_board = {"damaged": upload("damaged", board(57_000), serial="S" * 100)}
+    refusal = timed("/repairs", same_board, 409)
+    assert refusal["error"] == "same_board" and read in refusal["message"]
+    assert timed("/repairs", same_board | {"allow_same_board": True}, 201)["donor"] == read
 
     try_most_checksums()
     try_relabeling()
