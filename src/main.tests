@@ -1724,6 +1724,33 @@ test "a repair isn't saved after a read of its board that came meanwhile" with s
   })
 }
 
+test "a dump is relabeled once, and then only its new dump can be" with scenarios {
+  with_server(() => {
+    sam = hire("sam", "senior")
+    h = save_text(sam, "T1", "healthy", "", "QQ00QQq!")
+    h2 = expect_relabeled(sam, h, `{"model": "T2"}`, "T2 healthy null")
+    for labels in [`{"model": "T3"}`, `{"model": "T1"}`] {
+      expect_replaced_by(relabel(sam, h, labels), h2)
+    }
+
+    expect ids_in(sam.get("/dumps")) == [h2, h]
+    expect relabel(sam, h, `{"model": ""}`).status() == 400
+    h3 = expect_relabeled(sam, h2, `{"model": "T3"}`, "T3 healthy null")
+    expect_boards(sam.get("/maps/T2/8"), [], boards: 0)
+    expect_boards(sam.get("/maps/T3/8"), [h3], boards: 1)
+
+    expect sam.put("/dumps/{h}/withdrawal", `{}`).status() == 204
+    power_loss()
+    start([])
+    expect [h, h2, h3].map(id => sam.get("/dumps/{id}").json_at("relabeled_as"))
+      == [json.quote(h2), json.quote(h3), "null"]
+    expect_replaced_by(repair(sam, h), h2)
+
+    expect sam.delete("/dumps/{h}/withdrawal").status() == 204
+    expect_replaced_by(relabel(sam, h, `{"model": "T3"}`), h2)
+  })
+}
+
 type Appliance = washer | dryer
 
 data PlainDump {
