@@ -306,6 +306,14 @@ fn save_relabeled(
     }
   }
 
+  // Every relabeling is the one that its old dump names. `State.rules` keeps that name as it is, so
+  // no dump has two.
+  claim if succeeds {
+    (old state).relabelings.row(id) is none and state.relabelings.row(id) == new_id
+  }
+
+  claim state.relabelings.differs_only_at((old state).relabelings, id)
+
   // The harm: no other dump is withdrawn or reinstated, not even the new one, except a healthy copy
   // of what's now labeled repaired.
   claim every other: Text {

@@ -1849,6 +1849,7 @@ fn PlainShop.relabel(edit self, client: TestClient, pick: u8, sent: SentLabels) 
   at = Int(pick) % @dumps.size
   earlier = @dumps[at]
   reply = relabel(client, earlier.id, sent.body())
+  if earlier.relabeled_as is some(new_id) { return expect_replaced_by(reply, new_id) }
 
   var wanted = copy earlier
   if sent.appliance is some(appliance) { wanted.appliance = appliance }
@@ -1860,7 +1861,7 @@ fn PlainShop.relabel(edit self, client: TestClient, pick: u8, sent: SentLabels) 
   @expect_saved(reply, wanted.appliance, wanted.read, wanted.condition)
   if reply.status() != 201 { return }
   if earlier.condition is :healthy { @dumps[at].is_withdrawn = true }
-  if earlier.relabeled_as is none { @dumps[at].relabeled_as = reply.text_at("id") }
+  @dumps[at].relabeled_as = reply.text_at("id")
 }
 
 fn PlainShop.correct(edit self, client: TestClient, appliance: Appliance, mark: Mark) {
