@@ -27,8 +27,8 @@
     withdraws nothing.
 15. No declaration takes a dump out of the evidence unless its request allowed that, whatever was
     uploaded or reinstated while it was being worked out.
-16. Once a dump has `relabeled_as`, that never changes, and no new repair of the dump is saved, even
-    one that was being worked out already.
+16. Once a dump has `relabeled_as`, that never changes, and no new repair or relabeling of the dump
+    is saved, even one that was being worked out already.
 17. No repair is saved while its evidence has the customer's serial, unless its request allowed
     that, whatever came in while it was being worked out.
 
@@ -64,11 +64,11 @@
 - A relabeling follows both of those rules, as an upload with its new labels would. So bytes that
   were once labeled repaired can't become healthy. Where it withdraws copies, only the old dump gets
   the reason `relabeled as ID`.
-- A relabeling's refusals are, in order: 403, 400 for what was sent, 404, `same_labels` and
-  `repaired`. A model that's carried over has to meet today's limits too, or it gets 400 after
-  `same_labels`.
-- A dump can be relabeled more than once, and each time saves a new one. A senior can reinstate the
-  old dump, which leaves the new one as it is.
+- A relabeling's refusals are, in order: 403, 400 for what was sent, 404, `relabeled`,
+  `same_labels` and `repaired`. A model that's carried over has to meet today's limits too, or it
+  gets 400 after `same_labels`.
+- A senior can reinstate a dump that was relabeled. It's then evidence again, but keeps its
+  `relabeled_as`, and the new dump is left as it is.
 - A correction holds whatever dumps come later. Where two overlap, the later wins. A map needs some
   evidence before it can be corrected, and can have 1,000 corrections. A reason can have 2,000
   bytes.

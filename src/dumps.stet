@@ -332,6 +332,7 @@ fn save_relabeled(
   serial = if sent.serial == "" { none } else { optional_label_in("serial", sent.serial) }
 
   earlier = error.found(state.dumps.get(id))
+  state.refuse_if_relabeled(id)
   relabeled = Dump {
     ..earlier,
     model: model else earlier.model,
@@ -348,7 +349,7 @@ fn save_relabeled(
   // This is asked first, since a new repaired dump withdraws its copies for another reason.
   needs_withdrawal = earlier.condition is :healthy and not state.withdrawals.has(id)
   save_labeled(edit state, new_id, Dump { ..relabeled, saved_by, saved_at }, state.bytes_of(id))
-  if not state.relabelings.has(id) { state.relabelings.insert(id, new_id) }
+  state.relabelings.insert(id, new_id)
   if needs_withdrawal {
     state.withdrawals.put(id, Withdrawal { reason: "relabeled as {new_id}", saved_by, saved_at })
   }

@@ -1304,8 +1304,9 @@ test "a relabeling doesn't turn a repair file or a repaired board into evidence"
     damaged = save(sam, "damaged", "??11CDx.", serial: "S1")
     made = repair(sam, damaged).text_at("id")
     expect file(sam, made) == file(sam, healthy[0])
+    second = repair(sam, damaged).text_at("id")
     detour =
-      expect_relabeled(sam, made, `{"condition":"damaged","serial":""}`, "WM-100 damaged null")
+      expect_relabeled(sam, second, `{"condition":"damaged","serial":""}`, "WM-100 damaged null")
     expect sam.get("/repairs/{detour}").status() == 404
 
     before = sam.get("/dumps").body
@@ -1359,8 +1360,9 @@ fn withdrawals_in(page: Reply) -> List<(Text, Text?)> {
 fn expect_whole_or_not_at_all(page: Reply) {
   if ids_in(page) is [newest, _] {
     expect withdrawals_in(page) == [("S2", none), ("S1", "relabeled as {newest}")]
+    expect page.text_at("dumps.1.relabeled_as") == newest
   } else {
-    expect withdrawals_in(page) == [("S1", none)]
+    expect withdrawals_in(page) == [("S1", none)] and page.json_at("dumps.0.relabeled_as") == "null"
   }
 }
 
@@ -1383,7 +1385,7 @@ test "whatever fails, nobody sees half a relabeling, and a retry doesn't do it t
   })
 }
 
-test "when two seniors relabel a dump at once, its withdrawal names the first" with scenarios {
+test "when two seniors relabel a dump at once, only one of them does" with scenarios {
   with_server(() => {
     (seniors, serials) = ([hire("sam", "senior"), log_in("owner")], ["S2", "S3"])
     id = save(seniors[0], "healthy", "C1", serial: "S1")
@@ -1391,12 +1393,12 @@ test "when two seniors relabel a dump at once, its withdrawal names the first" w
       relabel(seniors[at], id, json.object().put("serial", serials[at]).finish())
     }))
 
-    made = replies.sorted_by(reply => reply.text_at("id"))
-    expect withdrawals_in(seniors[0].get("/dumps")) == [
-      (made[1].text_at("serial"), none),
-      (made[0].text_at("serial"), none),
-      ("S1", "relabeled as {made[0].text_at("id")}"),
-    ]
+    first = if replies[0].status() == 201 { 0 } else { 1 }
+    new_id = replies[first].text_at("id")
+    expect_replaced_by(replies[1 - first], new_id)
+    expect seniors[0].get("/dumps/{id}").text_at("relabeled_as") == new_id
+    expect withdrawals_in(seniors[0].get("/dumps"))
+      == [(serials[first], none), ("S1", "relabeled as {new_id}")]
   })
 }
 

@@ -96,6 +96,7 @@ def try_relabeling():
     assert json.loads(call(f"/maps/mistyped/{LENGTH}"))["evidence"] == []
     refusal = timed(f"/dumps/{copies[1]}/relabel", {"serial": "S" * 65_000}, 400)
     assert refusal["field"] == "serial"
+    assert new["id"] in timed(f"/dumps/{copies[0]}/relabel", labels, 409)["message"]
 
 
 server = start()
