@@ -2092,5 +2092,6 @@ test "no route is open to a stranger, nor a senior's route to a technician" with
 // This sends thousands of generated requests, and fails if one breaks a rule in state.stet, causes
 // a panic or gets a 500.
 test "no sequence of requests breaks a rule" (seed: request_search.Seed) with scenarios {
+  set_time_limit(120s)
   request_search.run(with_server, seed, set_up_shop)
 }
