@@ -1,10 +1,7 @@
 # Notes
 
 ## Open questions
-- Should a senior be able to relabel a true original as healthy once a repair has its bytes, or its
-  model and serial? A relabeling may give any condition, but rule 5 comes first, so today that gets
-  409 `repaired`, as an upload does. Such an original can be withdrawn, but its labels can't be
-  mended. Nor can a dump that was labeled repaired by mistake be made healthy.
+None.
 
 ## Rules that must always hold
 1. Bytes that the map gives to the unit come from the customer's own dump, at the same offsets.
