@@ -64,7 +64,7 @@ None.
 - A relabeling's refusals are, in order: 403, 400 for what was sent, 404, `relabeled`,
   `same_labels` and `repaired`. A model that's carried over has to meet today's limits too, or it
   gets 400 after `same_labels`.
-- A senior can reinstate a dump that was relabeled. It's then evidence again, but keeps its
+- A senior can reinstate a dump that was relabeled. It can then be evidence again, but keeps its
   `relabeled_as`, and the new dump is left as it is.
 - A correction holds whatever dumps come later. Where two overlap, the later wins. A map needs some
   evidence before it can be corrected, and can have 1,000 corrections. A reason can have 2,000
