@@ -1,33 +1,28 @@
 # Notes
 
-## Open questions
-None.
-
 ## Rules that must always hold
+Each holds at the moment of saving, whatever came in while the request was being worked out.
+
 1. Bytes that the map gives to the unit come from the customer's own dump, at the same offsets.
 2. A byte is never overwritten on too little evidence, and every stretch that couldn't be judged is
    listed.
-3. A donor is a healthy dump of the same model and length.
+3. A map is shaped only by its evidence, and a donor is one of that: a healthy dump of the same
+   model and length, which fails none of the map's checksums.
 4. An uploaded original never changes, and is never lost.
 5. A repaired file never counts as evidence.
-6. Only a senior technician corrects a map, and the correction wins over what was learned.
+6. Only a senior technician corrects a map, and the correction wins over what was learned. Nothing
+   else lets a repair change a byte of a sound block.
 7. Nobody outside the shop sees or changes anything.
-8. No repair is saved while a copy of the customer's dump is in its evidence, whatever was uploaded
-   or reinstated while it was being worked out.
+8. No repair is saved while its evidence has a copy of the customer's dump. Nor is one saved while
+   its evidence has the customer's serial, unless its request allowed that.
 9. An upload is saved with every label that it was sent, or is refused.
-10. No repair is saved whose file fails one of its map's checksums at that moment, unless the request
-    allowed it and the report shows the failure.
-11. A dump that fails one of its map's checksums neither shapes that map nor serves as a donor.
-12. A byte of a sound block is changed only by a senior's correction.
-13. A relabeling's new dump has exactly the old one's bytes, and every label that was sent.
-14. A relabeling is done whole or not at all. Nobody sees it half done, and a refusal saves and
-    withdraws nothing.
-15. No declaration takes a dump out of the evidence unless its request allowed that, whatever was
-    uploaded or reinstated while it was being worked out.
-16. Once a dump has `relabeled_as`, that never changes, and no new repair or relabeling of the dump
-    is saved, even one that was being worked out already.
-17. No repair is saved while its evidence has the customer's serial, unless its request allowed
-    that, whatever came in while it was being worked out.
+10. No repair is saved whose file fails one of its map's checksums, unless the request allowed it
+    and the report shows the failure.
+11. No declaration of a checksum takes a dump out of the evidence, unless its request allowed that.
+12. A relabeling is done whole or not at all. Its new dump has exactly the old one's bytes and every
+    label that was sent, nobody sees it half done, and a refusal saves and withdraws nothing.
+13. Once a dump has `relabeled_as`, that never changes, and no new repair or relabeling of the dump
+    is saved.
 
 ## Other rules
 - A server is one shop, and all of its people see every dump, map and repair.
