@@ -152,9 +152,15 @@ test "a form isn't saved as if it were the dump inside it" with scenarios {
   })
 }
 
-// Uploads a dump of the model that most tests use, and returns its id.
-fn save(client: TestClient, condition: Str, bytes: [u8], serial: Str? = none) -> Text {
-  var labels = "model=wm-100&condition={condition}"
+// Uploads a dump that has to be accepted, and returns its id.
+fn save(
+  client: TestClient,
+  condition: Str,
+  bytes: [u8],
+  serial: Str? = none,
+  model: Str = "wm-100",
+) -> Text {
+  var labels = "model={model}&condition={condition}"
   if serial is some(given) { labels += "&serial={given}" }
   saved = upload(client, labels, bytes)
   expect saved.status() == 201
@@ -214,7 +220,7 @@ test "dumps are listed newest first, by model and condition" with scenarios {
   with_server(() => {
     ann = hire("ann")
     (first, second) = (save(ann, "healthy", "a"), save(ann, "damaged", "b"))
-    other = upload(ann, "model=dw-7&condition=healthy", "c").text_at("id")
+    other = save(ann, "healthy", "c", model: "dw-7")
     expect ids_in(ann.get("/dumps")) == [other, second, first]
     expect ids_in(ann.get("/dumps?condition=healthy")) == [other, first]
     expect ids_in(ann.get("/dumps?model=Wm-100&condition=healthy")) == [first]
@@ -268,13 +274,13 @@ test "a map is learned as healthy dumps arrive" with scenarios {
   with_server(() => {
     ann = hire("ann")
     expect map_of(ann, 8) == "fixed [] unit [] unknown [0..8]"
-    _ = save(ann, "healthy", "AB11CDx.")
+    _ = save(ann, "healthy", three_boards[0])
     expect map_of(ann, 8) == "fixed [] unit [] unknown [0..8]"
-    _ = save(ann, "healthy", "AB22CDx.")
+    _ = save(ann, "healthy", three_boards[1])
     expect map_of(ann, 8) == "fixed [] unit [2..4] unknown [0..2 4..8]"
-    _ = save(ann, "healthy", "AB22CDx.")
+    _ = save(ann, "healthy", three_boards[1])
     expect map_of(ann, 8) == "fixed [] unit [2..4] unknown [0..2 4..8]"
-    _ = save(ann, "healthy", "AB31CDy.")
+    _ = save(ann, "healthy", three_boards[2])
     expect map_of(ann, 8) == "fixed [0..2 4..6 7..8] unit [2..4 6..7] unknown []"
     expect ann.get("/maps/wm-100/8").int_at("boards") == 3
   })
@@ -285,7 +291,7 @@ test "only healthy dumps of the same model and length are evidence" with scenari
     ann = hire("ann")
     id = save(ann, "healthy", "abc")
     _ = [save(ann, "damaged", "xyz"), save(ann, "repaired", "uvw"), save(ann, "healthy", "wxyz")]
-    other = upload(ann, "model=wm-100/01&condition=healthy", "rst").text_at("id")
+    other = save(ann, "healthy", "rst", model: "wm-100/01")
     expect map_of(ann, 3) == "fixed [] unit [] unknown [0..3]"
     expect ann.get("/maps/wm-100/3").json_at("evidence") == json.encode([id])
     expect ann.get("/maps/wm-100%2F01/3").json_at("evidence") == json.encode([other])
@@ -300,8 +306,18 @@ fn repair(client: TestClient, damaged: Str, donor: Str? = none) -> Reply {
 }
 
 // These differ at offsets 2, 3 and 6.
-fn save_three_boards(client: TestClient) -> List<Text> {
-  ["AB11CDx.", "AB22CDx.", "AB31CDy."].map(bytes => save(client, "healthy", bytes))
+const three_boards: List<Text> = ["AB11CDx.", "AB22CDx.", "AB31CDy."]
+
+// If they have serials, those are A1, A2 and A3.
+fn save_three_boards(
+  client: TestClient,
+  has_serials: Bool = false,
+  model: Str = "wm-100",
+) -> List<Text> {
+  List.filled_by(three_boards.size, at => {
+    serial = "A{at + 1}"
+    save(client, "healthy", three_boards[at], if has_serials { serial } else { none }, model)
+  })
 }
 
 test "a repair keeps the customer's own bytes, and takes the rest from the donor" with scenarios {
@@ -332,7 +348,7 @@ test "a repair keeps the customer's own bytes, and takes the rest from the donor
 test "with too little evidence, a repair lists what it left alone" with scenarios {
   with_server(() => {
     ann = hire("ann")
-    _ = [save(ann, "healthy", "AB11CDx."), save(ann, "healthy", "AB22CDx.")]
+    for bytes in three_boards[..2] { _ = save(ann, "healthy", bytes) }
     made = repair(ann, save(ann, "damaged", "??97C?z."))
     expect spans_at(made, "unjudged") == "0..2 4..8" and spans_at(made, "changed") == ""
     expect ann.get(made.text_at("file")).body == "??97C?z."
@@ -360,7 +376,7 @@ test "a repair needs a damaged dump, and a healthy donor of its model and length
   with_server(() => {
     ann = hire("ann")
     (damaged, longer) = (save(ann, "damaged", "abc"), save(ann, "healthy", "abcd"))
-    other_model = upload(ann, "model=dw-7&condition=healthy", "abd").text_at("id")
+    other_model = save(ann, "healthy", "abd", model: "dw-7")
     expect_conflict(repair(ann, damaged), "no_donor")
 
     healthy = save(ann, "healthy", "abe")
@@ -412,7 +428,7 @@ test "a repaired board isn't evidence, even after it has run" with scenarios {
   with_server(() => {
     ann = hire("ann")
     _ = save_three_boards(ann)
-    damaged = upload(ann, "model=wm-100&condition=damaged&serial=s1", "??97C?z.").text_at("id")
+    damaged = save(ann, "damaged", "??97C?z.", serial: "s1")
     expect repair(ann, damaged).status() == 201
     expect_conflict(upload(ann, "model=wm-100&condition=healthy&serial=S1", "AB97CDq."), "repaired")
     expect upload(ann, "model=wm-100&condition=healthy&serial=s2", "AB97CDq.").status() == 201
@@ -626,9 +642,7 @@ test "a dump isn't repaired until its healthy copies are withdrawn" with scenari
   with_server(() => {
     (ann, sam) = (hire("ann"), hire("sam", "senior"))
     own = "??97C?z!"
-    healthy = [("A1", "AB11CDx."), ("A2", "AB22CDx."), ("A3", "AB31CDy.")].map(
-      ((serial, bytes)) => save(ann, "healthy", bytes, serial)
-    )
+    healthy = save_three_boards(ann, has_serials: true)
     (first, damaged) = (save(ann, "healthy", own, serial: "C1"), save(ann, "damaged", own))
     expect ann.get("/dumps/{first}").json_at("withdrawal") == "null"
     expect_still_evidence(repair(ann, damaged), first)
@@ -805,7 +819,7 @@ fn declare(
   end: Int,
   at: Int,
   order: Str? = none,
-  map: Str = "wm-7/10",
+  map: Str = "wm-100/10",
   allow_failing: Bool? = none,
 ) -> Reply {
   var body = json.object().put("method", method).put("start", start).put("end", end).put("at", at)
@@ -816,13 +830,6 @@ fn declare(
 
 fn from_hex(hex: Str) -> List<u8> {
   codec.from_hex(hex.replace(" ", "")) else panic("a test's dump is in hex")
-}
-
-// Uploads a dump of the model that has checksums, and returns its id.
-fn save_hex(client: TestClient, condition: Str, hex: Str) -> Text {
-  saved = upload(client, "model=wm-7&condition={condition}", from_hex(hex))
-  expect saved.status() == 201
-  saved.text_at("id")
 }
 
 fn json_list(replies: [Reply]) -> Text { "[{replies.map(reply => reply.body).join(",")}]" }
@@ -890,11 +897,11 @@ test "a checksum that doesn't fit is refused, before its map is looked for" with
 }
 
 // In each, offset 3 has the sum8 of 0..3, and 7..9 has the little-endian sum16 of 4..7.
-const summed_boards: List<Text> = [
+const summed_boards: List<List<u8>> = [
   "10 20 30 60 05 01 11 17 00 7e",
   "10 20 30 60 06 01 22 29 00 7e",
   "10 20 30 60 07 01 33 3b 00 7e",
-]
+].map(hex => from_hex(hex))
 
 fn declare_first(client: TestClient, allow_failing: Bool? = none) -> Reply {
   declare(client, "sum8", 0, 3, at: 3, allow_failing: allow_failing)
@@ -903,7 +910,7 @@ fn declare_first(client: TestClient, allow_failing: Bool? = none) -> Reply {
 test "a map has at most 32 checksums, even if two come at once" with scenarios {
   with_server(() => {
     owner = log_in("owner")
-    id = save_hex(owner, "healthy", summed_boards[0])
+    id = save(owner, "healthy", summed_boards[0])
     for _ in 0..31 { expect declare_first(owner).status() == 201 }
     replies = simulate(only: [], () => tasks.map_index(2, _ => declare_first(owner)))
     expect replies.map(reply => reply.status()).sorted() == [201, 409]
@@ -917,13 +924,13 @@ fn declare_second(client: TestClient) -> Reply {
   declare(client, "sum16", 4, 7, at: 7, order: "little")
 }
 
-const blank = "ff ff ff ff ff ff ff ff ff ff"
+const blank = from_hex("ff ff ff ff ff ff ff ff ff ff")
 
 // It fails the first checksum, and passes the second.
-const half_sound = "10 ff ff 60 09 02 f8 03 01 00"
+const half_sound = from_hex("10 ff ff 60 09 02 f8 03 01 00")
 
 fn expect_evidence(client: TestClient, passing: [Text], failing: [Text]) {
-  map = client.get("/maps/wm-7/10")
+  map = client.get("/maps/wm-100/10")
   expect map.json_at("evidence") == json.encode(passing)
   expect map.json_at("failing") == json.encode(failing)
 }
@@ -931,17 +938,17 @@ fn expect_evidence(client: TestClient, passing: [Text], failing: [Text]) {
 test "a blank read stops shaping a map once most of the evidence passes a checksum" with scenarios {
   with_server(() => {
     owner = log_in("owner")
-    (first, bad) = (save_hex(owner, "healthy", summed_boards[0]), save_hex(owner, "healthy", blank))
+    (first, bad) = (save(owner, "healthy", summed_boards[0]), save(owner, "healthy", blank))
     expect_conflict(declare_first(owner), "checksum_disagrees")
-    healthy = [first] + summed_boards[1..].map(hex => save_hex(owner, "healthy", hex))
-    before = owner.get("/maps/wm-7/10")
+    healthy = [first] + summed_boards[1..].map(bytes => save(owner, "healthy", bytes))
+    before = owner.get("/maps/wm-100/10")
     expect before.int_at("boards") == 4 and spans_at(before, "unit") == "0..10"
 
     expect_drops_evidence(declare_first(owner), count: 1, newest: bad)
     expect declare_first(owner, allow_failing: true).status() == 201
     expect declare_second(owner).status() == 201
     expect_evidence(owner, healthy, failing: [bad])
-    after = owner.get("/maps/wm-7/10")
+    after = owner.get("/maps/wm-100/10")
     expect after.int_at("boards") == 3 and spans_at(after, "unit") == "4..5 6..8"
     expect owner.get("/dumps/{bad}").json_at("withdrawal") == "null"
   })
@@ -952,11 +959,11 @@ data SummedShop { healthy: List<Text>, blank: Text, first: Text, second: Text, d
 
 fn SummedShop.new(senior: TestClient) -> SummedShop {
   SummedShop {
-    healthy: summed_boards.map(hex => save_hex(senior, "healthy", hex)),
-    blank: save_hex(senior, "healthy", blank),
+    healthy: summed_boards.map(bytes => save(senior, "healthy", bytes)),
+    blank: save(senior, "healthy", blank),
     first: declare_first(senior, allow_failing: true).text_at("id"),
     second: declare_second(senior).text_at("id"),
-    damaged: save_hex(senior, "damaged", half_sound),
+    damaged: save(senior, "damaged", half_sound),
   }
 }
 
@@ -989,7 +996,7 @@ test "a repair leaves a sound block alone, and lists what it would have changed"
   with_server(() => {
     owner = log_in("owner")
     expect_half_sound_repair(owner, SummedShop(owner))
-    made = repair(owner, save_hex(owner, "damaged", "11 20 30 61 08 01 44 4d 00 00"))
+    made = repair(owner, save(owner, "damaged", from_hex("11 20 30 61 08 01 44 4d 00 00")))
     expect_repair(
       owner,
       made,
@@ -1005,7 +1012,7 @@ test "an erased block is repaired, though it passes" with scenarios {
     owner = log_in("owner")
     _ = SummedShop(owner)
     erased = each("00 00 00 00", "ff ff ff fd")
-    made = repair(owner, save_hex(owner, "damaged", "{erased} 08 01 44 4d 00 7e"))
+    made = repair(owner, save(owner, "damaged", from_hex("{erased} 08 01 44 4d 00 7e")))
     expect_repair(owner, made, "10 20 30 60 08 01 44 4d 00 7e", unjudged: "", changed: "0..4")
   })
 }
@@ -1016,19 +1023,19 @@ test "a failing dump is neither evidence nor a donor, until its checksum is remo
     owner = log_in("owner")
     shop = SummedShop(owner)
     expect_conflict(repair(owner, shop.damaged, shop.blank), "donor_not_healthy")
-    twin = save_hex(owner, "healthy", half_sound)
+    twin = save(owner, "healthy", half_sound)
     expect_evidence(owner, shop.healthy, failing: [shop.blank, twin])
     expect_half_sound_repair(owner, shop)
     expect owner.put("/dumps/{shop.blank}/withdrawal", `{}`).status() == 204
     expect_evidence(owner, shop.healthy, failing: [twin])
 
-    expect owner.delete("/maps/wm-7/10/checksums/{shop.first}").status() == 204
+    expect owner.delete("/maps/wm-100/10/checksums/{shop.first}").status() == 204
     expect_evidence(owner, shop.healthy + [twin], failing: [])
     expect_still_evidence(repair(owner, shop.damaged), twin)
 
     power_loss()
     start([])
-    map = owner.get("/maps/wm-7/10")
+    map = owner.get("/maps/wm-100/10")
     expect map.int_at("checksums.size") == 1 and map.text_at("checksums.0.id") == shop.second
   })
 }
@@ -1036,16 +1043,16 @@ test "a failing dump is neither evidence nor a donor, until its checksum is remo
 test "failing dumps have no say in a new checksum, and don't give a map evidence" with scenarios {
   with_server(() => {
     owner = log_in("owner")
-    only = save_hex(owner, "healthy", summed_boards[0])
+    only = save(owner, "healthy", summed_boards[0])
     expect declare_first(owner).status() == 201
-    for _ in 0..2 { _ = save_hex(owner, "healthy", blank) }
+    for _ in 0..2 { _ = save(owner, "healthy", blank) }
     expect_conflict(declare(owner, "xor8", 0, 1, at: 1), "checksum_disagrees")
     expect declare_second(owner).status() == 201
 
     expect owner.put("/dumps/{only}/withdrawal", `{}`).status() == 204
     expect declare(owner, "xor8", 0, 1, at: 1).status() == 404
-    expect correct(owner, 0, 1, "unit", "wm-7/10").status() == 404
-    expect_conflict(repair(owner, save_hex(owner, "damaged", half_sound)), "no_donor")
+    expect correct(owner, 0, 1, "unit", "wm-100/10").status() == 404
+    expect_conflict(repair(owner, save(owner, "damaged", half_sound)), "no_donor")
   })
 }
 
@@ -1053,8 +1060,8 @@ test "removing a checksum doesn't bring back a copy of a repair file" with scena
   with_server(() => {
     owner = log_in("owner")
     shop = SummedShop(owner)
-    _ = [save_hex(owner, "healthy", half_sound), save_hex(owner, "repaired", half_sound)]
-    expect owner.delete("/maps/wm-7/10/checksums/{shop.first}").status() == 204
+    _ = [save(owner, "healthy", half_sound), save(owner, "repaired", half_sound)]
+    expect owner.delete("/maps/wm-100/10/checksums/{shop.first}").status() == 204
     expect_evidence(owner, shop.healthy, failing: [shop.blank])
   })
 }
@@ -1062,18 +1069,18 @@ test "removing a checksum doesn't bring back a copy of a repair file" with scena
 test "a checksum is judged by every dump that was saved before it" with scenarios {
   with_server(() => {
     (ann, sam) = (hire("ann"), hire("sam", "senior"))
-    _ = save_hex(ann, "healthy", summed_boards[0])
-    arriving = from_hex(each(blank, summed_boards[1]))
+    _ = save(ann, "healthy", summed_boards[0])
+    arriving = each(blank, summed_boards[1])
     replies = simulate(only: [], () => tasks.map_index(2, task => {
       if task == 0 {
         declare_first(sam)
       } else {
-        upload(ann, "model=wm-7&condition=healthy", arriving)
+        upload(ann, "model=wm-100&condition=healthy", arriving)
       }
     }))
 
     (declared, saved) = (replies[0], replies[1])
-    if arriving != from_hex(blank) {
+    if arriving != blank {
       expect declared.status() == 201
     } else if declared.status() == 201 {
       expect declared.text_at("id") < saved.text_at("id")
@@ -1097,7 +1104,7 @@ test "a file that fails a checksum is saved only on request, and its report stay
   with_server(() => {
     (ann, sam) = (hire("ann"), hire("sam", "senior"))
     shop = SummedShop(sam)
-    damaged = save_hex(ann, "damaged", "10 20 ff ff ff 01 55 5e 00 7e")
+    damaged = save(ann, "damaged", from_hex("10 20 ff ff ff 01 55 5e 00 7e"))
     expect_bad_checksum(repair(ann, damaged), shop.second)
     expect_bad_checksum(repair_anyway(ann, damaged, is_allowed: false), shop.second)
     expect ids_in(ann.get("/dumps?condition=repaired")) == []
@@ -1109,7 +1116,7 @@ test "a file that fails a checksum is saved only on request, and its report stay
       .contains(`"method":"sum16","start":4,"end":7,"at":7,"order":"little"`)
 
     reports = [made, repair(ann, shop.damaged)]
-    expect sam.delete("/maps/wm-7/10/checksums/{shop.first}").status() == 204
+    expect sam.delete("/maps/wm-100/10/checksums/{shop.first}").status() == 204
     power_loss()
     start([])
     for report in reports {
@@ -1122,7 +1129,7 @@ test "a correction wins over a sound block, and nothing is recalculated" with sc
   with_server(() => {
     owner = log_in("owner")
     shop = SummedShop(owner)
-    correction = correct(owner, 5, 6, "fixed", "wm-7/10").text_at("id")
+    correction = correct(owner, 5, 6, "fixed", "wm-100/10").text_at("id")
     expect_bad_checksum(repair(owner, shop.damaged), shop.second)
     made = repair_anyway(owner, shop.damaged)
     expect_repair(
@@ -1134,7 +1141,7 @@ test "a correction wins over a sound block, and nothing is recalculated" with sc
     )
     expect readings_in(made)[1] == (shop.second, 259, 258, false)
 
-    expect owner.delete("/maps/wm-7/10/corrections/{correction}").status() == 204
+    expect owner.delete("/maps/wm-100/10/corrections/{correction}").status() == 204
     expect_half_sound_repair(owner, shop)
   })
 }
@@ -1142,8 +1149,8 @@ test "a correction wins over a sound block, and nothing is recalculated" with sc
 test "a repair never misses a checksum that was saved before it" with scenarios {
   with_server(() => {
     (ann, sam) = (hire("ann"), hire("sam", "senior"))
-    for hex in summed_boards { _ = save_hex(ann, "healthy", hex) }
-    damaged = save_hex(ann, "damaged", blank)
+    for bytes in summed_boards { _ = save(ann, "healthy", bytes) }
+    damaged = save(ann, "damaged", blank)
     replies = simulate(only: [], () => tasks.map_index(2, task => {
       if task == 0 { repair(ann, damaged) } else { declare_second(sam) }
     }))
@@ -1190,12 +1197,6 @@ fn expect_relabeled(sam: TestClient, id: Str, labels: Str, expected: Str) -> Tex
   new_id
 }
 
-fn save_board(client: TestClient, model: Str, condition: Str, serial: Str, hex: Str) -> Text {
-  saved = upload(client, "model={model}&condition={condition}&serial={serial}", from_hex(hex))
-  expect saved.status() == 201
-  saved.text_at("id")
-}
-
 fn expect_boards(map: Reply, evidence: [Text], boards: Int) {
   expect map.json_at("evidence") == json.encode(evidence) and map.int_at("boards") == boards
 }
@@ -1203,16 +1204,16 @@ fn expect_boards(map: Reply, evidence: [Text], boards: Int) {
 test "a senior mends a model, a serial or a condition, and the maps follow" with scenarios {
   with_server(() => {
     (ann, sam, map) = (hire("ann"), hire("sam", "senior"), "/maps/WM-9/4")
-    a = save_board(ann, "WM-9", "healthy", "A1", "01 10 30 40")
-    b = save_board(ann, "WM-9", "healthy", "A2", "02 10 30 40")
-    c = save_board(ann, "WM-90", "healthy", "A3", "03 10 30 40")
+    a = save(ann, "healthy", from_hex("01 10 30 40"), serial: "A1", model: "WM-9")
+    b = save(ann, "healthy", from_hex("02 10 30 40"), serial: "A2", model: "WM-9")
+    c = save(ann, "healthy", from_hex("03 10 30 40"), serial: "A3", model: "WM-90")
     expect_boards(ann.get(map), [a, b], boards: 2)
     c2 = expect_relabeled(sam, c, `{"model": " wm-9 "}`, `WM-9 healthy "A3"`)
     expect_boards(ann.get(map), [a, b, c2], boards: 3)
     expect spans_at(ann.get(map), "fixed") == "1..4"
     expect_boards(ann.get("/maps/WM-90/4"), [], boards: 0)
 
-    d = save_board(ann, "WM-9", "healthy", "A4", "04 ff 30 40")
+    d = save(ann, "healthy", from_hex("04 ff 30 40"), serial: "A4", model: "WM-9")
     expect spans_at(ann.get(map), "unit") == "0..2"
     d2 = expect_relabeled(sam, d, `{"condition": "damaged", "serial": null}`, `WM-9 damaged "A4"`)
     expect spans_at(ann.get(map), "unit") == "0..1"
@@ -1225,7 +1226,7 @@ test "a senior mends a model, a serial or a condition, and the maps follow" with
     b3 = expect_relabeled(sam, b2, `{"serial": ""}`, "WM-9 healthy null")
     expect_boards(ann.get(map), [a, c2, b3], boards: 3)
 
-    e = save_board(ann, "WM-9", "damaged", "A5", "05 10 31 41")
+    e = save(ann, "damaged", from_hex("05 10 31 41"), serial: "A5", model: "WM-9")
     e2 = expect_relabeled(sam, e, `{"condition": "healthy"}`, `WM-9 healthy "A5"`)
     expect_boards(ann.get(map), [a, c2, b3, e2], boards: 4)
     expect spans_at(ann.get(map), "unit") == "0..1 2..4"
@@ -1236,7 +1237,7 @@ test "a senior mends a model, a serial or a condition, and the maps follow" with
     expect ann.get("/dumps/{e2}").text_at("withdrawal.reason") == "another model"
 
     expect declare(sam, "sum8", 1, 3, at: 3, map: "WM-9/4").status() == 201
-    f = save_board(ann, "WM-8", "healthy", "A6", "06 10 30 00")
+    f = save(ann, "healthy", from_hex("06 10 30 00"), serial: "A6", model: "WM-8")
     retrying = sam.with_header("idempotency-key", "1")
     f2 = expect_relabeled(retrying, f, `{"model": "WM-9"}`, `WM-9 healthy "A6"`)
     again = relabel(retrying, f, `{"model": "WM-9"}`)
@@ -1273,7 +1274,7 @@ table BadLabels     | sent: Str                              | field: Str {
 test "a relabeling that's refused saves and withdraws nothing" with scenarios {
   with_server(() => {
     (ann, sam) = (hire("ann"), hire("sam", "senior"))
-    a = save_board(ann, "WM-9", "healthy", "A1", "01 10 30 40")
+    a = save(ann, "healthy", from_hex("01 10 30 40"), serial: "A1", model: "WM-9")
     before = ann.get("/dumps").body
     for same in [`{}`, `{"model": "wm-9", "serial": " a1", "condition": "healthy"}`] {
       expect_conflict(relabel(sam, a, same), "same_labels")
@@ -1442,7 +1443,7 @@ test "a checksum that some of the evidence fails is declared only on request" wi
       ("S3", "03 10 00 10"),
       ("S4", "04 10 05 15"),
       ("S5", "05 10 07 17"),
-    ].map(((serial, hex)) => save_board(sam, "M", "healthy", serial, hex))
+    ].map(((serial, hex)) => save(sam, "healthy", from_hex(hex), serial, model: "M"))
 
     // The true checksum is over 1..3.
     unallowed: List<Bool?> = [none, false]
@@ -1458,11 +1459,11 @@ test "a checksum that some of the evidence fails is declared only on request" wi
 
     learned = sam.get("/maps/{map}")
     expect learned.json_at("checksums") == "[]" and spans_at(learned, "unit") == "0..1 2..4"
-    made = repair(sam, save_board(sam, "M", "damaged", "", "09 10 06 16"))
+    made = repair(sam, save(sam, "damaged", from_hex("09 10 06 16"), model: "M"))
     expect_repair(sam, made, "09 10 06 16", unjudged: "", changed: "")
 
     expect declare(sam, "sum8", 1, 3, at: 3, map: map).status() == 201
-    erased = save_board(sam, "M", "healthy", "B", "ff ff ff ff")
+    erased = save(sam, "healthy", from_hex("ff ff ff ff"), serial: "B", model: "M")
     expect sam.get("/maps/{map}").json_at("failing") == json.encode([erased])
     expect declare(sam, "sum8", 1, 3, at: 3, map: map).status() == 201
 
@@ -1476,24 +1477,24 @@ test "a checksum that some of the evidence fails is declared only on request" wi
 test "a declaration doesn't drop a dump that came while it was worked out" with scenarios {
   with_server(() => {
     (ann, sam) = (hire("ann"), hire("sam", "senior"))
-    for hex in summed_boards { _ = save_hex(ann, "healthy", hex) }
-    withdrawn = save_hex(ann, "healthy", blank)
+    for bytes in summed_boards { _ = save(ann, "healthy", bytes) }
+    withdrawn = save(ann, "healthy", blank)
     expect sam.put("/dumps/{withdrawn}/withdrawal", `{}`).status() == 204
     is_upload = each(true, false)
     replies = simulate(only: [], () => tasks.map_index(2, task => {
       if task == 0 { return declare_first(sam) }
       if is_upload {
-        _ = save_hex(ann, "healthy", blank)
+        _ = save(ann, "healthy", blank)
       } else {
         expect sam.delete("/dumps/{withdrawn}/withdrawal").status() == 204
       }
 
-      ann.get("/maps/wm-7/10")
+      ann.get("/maps/wm-100/10")
     }))
 
     // The map that the blank read arrived in is still the map.
     (declared, seen) = (replies[0], replies[1])
-    expect ann.get("/maps/wm-7/10").body == seen.body
+    expect ann.get("/maps/wm-100/10").body == seen.body
     if declared.status() == 201 {
       expect seen.json_at("checksums") == json_list([declared])
     } else {
@@ -1502,19 +1503,13 @@ test "a declaration doesn't drop a dump that came while it was worked out" with 
   })
 }
 
-fn save_text(client: TestClient, model: Str, condition: Str, serial: Str, text: Str) -> Text {
-  save_board(client, model, condition, serial, codec.hex(text))
-}
-
 // Saves three healthy boards of WM-9 and three of WM-90, and returns WM-9's.
 fn save_two_models(client: TestClient) -> List<Text> {
   for (serial, text) in [("B1", "XY00ZZx."), ("B2", "XY11ZZx."), ("B3", "XY22ZZy.")] {
-    _ = save_text(client, "WM-90", "healthy", serial, text)
+    _ = save(client, "healthy", text, serial, model: "WM-90")
   }
 
-  [("A1", "AB11CDx."), ("A2", "AB22CDx."), ("A3", "AB31CDy.")].map(
-    ((serial, text)) => save_text(client, "WM-9", "healthy", serial, text)
-  )
+  save_three_boards(client, has_serials: true, model: "WM-9")
 }
 
 fn expect_replaced_by(reply: Reply, new_id: Str) {
@@ -1527,7 +1522,7 @@ test "a relabeled dump is repaired only under its new id, and its saved repair s
   with_server(() => {
     (ann, sam) = (hire("ann"), hire("sam", "senior"))
     _ = save_two_models(ann)
-    d = save_text(ann, "WM-90", "damaged", "", "??97C?z!")
+    d = save(ann, "damaged", "??97C?z!", model: "WM-90")
     retrying = ann.with_header("idempotency-key", "1")
     first = repair(retrying, d)
     expect first.status() == 201 and ann.get(first.text_at("file")).body == "XY97ZZz."
@@ -1647,8 +1642,8 @@ test "a board that's in its own evidence is repaired only on request" with scena
   with_server(() => {
     (ann, sam) = (hire("ann"), hire("sam", "senior"))
     healthy = save_two_models(ann)
-    x = save_text(ann, "WM-9", "healthy", "C4", "??47C?z!")
-    e = save_text(ann, "WM-9", "damaged", "c4", "??48C?z!")
+    x = save(ann, "healthy", "??47C?z!", serial: "C4", model: "WM-9")
+    e = save(ann, "damaged", "??48C?z!", serial: "c4", model: "WM-9")
     expect_same_board(repair(ann, e), x)
     expect_same_board(repair(ann, e, donor: healthy[0]), x)
     expect ids_in(ann.get("/dumps?condition=repaired")) == []
@@ -1657,18 +1652,18 @@ test "a board that's in its own evidence is repaired only on request" with scena
     expect made.status() == 201 and made.text_at("donor") == healthy[2]
     expect ann.get(made.text_at("file")).body == "AB48CDz."
 
-    f = save_text(ann, "WM-9", "damaged", "A1", "??13C?x!")
+    f = save(ann, "damaged", "??13C?x!", serial: "A1", model: "WM-9")
     expect_same_board(repair(ann, f), healthy[0])
     expect_same_board(repair_same_board(ann, f, is_allowed: false), healthy[0])
     allowed = repair_same_board(ann, f)
     expect allowed.status() == 201 and allowed.text_at("donor") == healthy[2]
     expect ann.get(allowed.text_at("file")).body == "AB13CDx."
 
-    twin = save_text(ann, "WM-9", "damaged", "A2", "AB22CDx.")
+    twin = save(ann, "damaged", "AB22CDx.", serial: "A2", model: "WM-9")
     expect_still_evidence(repair(ann, twin), healthy[1])
     expect_still_evidence(repair_same_board(ann, twin), healthy[1])
 
-    other_model = repair(ann, save_text(ann, "WM-90", "damaged", "A1", "??13Z?x!"))
+    other_model = repair(ann, save(ann, "damaged", "??13Z?x!", serial: "A1", model: "WM-90"))
     expect other_model.status() == 201 and ann.get(other_model.text_at("file")).body == "XY13ZZx."
   })
 }
@@ -1679,12 +1674,12 @@ test "same_board names the newest read in the evidence, and comes after bad_chec
     owner = log_in("owner")
     shop = SummedShop(owner)
     reads = ["10 20 30 60 08 01 44 4d 00 7e", "10 20 30 60 08 01 45 4e 00 7e"].map(
-      hex => save_board(owner, "wm-7", "healthy", "S1", hex)
+      hex => save(owner, "healthy", from_hex(hex), serial: "S1")
     )
 
     // One of these fails a checksum, and the other has another length.
-    for hex in [blank, "10"] { _ = save_board(owner, "wm-7", "healthy", "S1", hex) }
-    unsound = save_board(owner, "wm-7", "damaged", "S1", "10 20 ff ff ff 01 55 5e 00 7e")
+    for bytes in [blank, from_hex("10")] { _ = save(owner, "healthy", bytes, serial: "S1") }
+    unsound = save(owner, "damaged", from_hex("10 20 ff ff ff 01 55 5e 00 7e"), serial: "S1")
     expect_bad_checksum(repair(owner, unsound), shop.second)
     expect_bad_checksum(repair_same_board(owner, unsound), shop.second)
     for newest in reads.reversed() {
@@ -1729,7 +1724,7 @@ test "a repair isn't saved after a read of its board that came meanwhile" with s
 test "a dump is relabeled once, and then only its new dump can be" with scenarios {
   with_server(() => {
     sam = hire("sam", "senior")
-    h = save_text(sam, "T1", "healthy", "", "QQ00QQq!")
+    h = save(sam, "healthy", "QQ00QQq!", model: "T1")
     h2 = expect_relabeled(sam, h, `{"model": "T2"}`, "T2 healthy null")
     for labels in [`{"model": "T3"}`, `{"model": "T1"}`] {
       expect_replaced_by(relabel(sam, h, labels), h2)
@@ -2058,17 +2053,17 @@ fn set_up_shop(name: Str) -> Customer {
   _ = owner.put("/technicians/{leaver_id}/role", `{"role":"senior"}`)
   _ = owner.delete("/technicians/{leaver_id}")
   _ = change_password(hire("{name}-new"), "{name}-new password", "another password")
-  donor = upload(technician, "model={name}&condition=healthy", "abc").text_at("id")
-  damaged = upload(technician, "model={name}&condition=damaged&serial={name}", "abd").text_at("id")
+  donor = save(technician, "healthy", "abc", model: name)
+  damaged = save(technician, "damaged", "abd", serial: name, model: name)
   _ = repair(technician, damaged, donor)
   _ = repair_anyway(technician, damaged, is_allowed: false)
   _ = repair_same_board(technician, damaged)
   _ = correct(senior, 0, 2, "unit", "{name}/3")
   checksum = declare_each_method(senior, name)[0].text_at("id")
   _ = senior.delete("/maps/{name}/22/checksums/{checksum}")
-  unsound = upload(technician, "model={name}&condition=damaged", "?".repeat(22)).text_at("id")
+  unsound = save(technician, "damaged", "?".repeat(22), model: name)
   _ = repair_anyway(technician, unsound)
-  mislabeled = upload(technician, "model={name}&condition=healthy", "xyz").text_at("id")
+  mislabeled = save(technician, "healthy", "xyz", model: name)
   _ = senior.put("/dumps/{mislabeled}/withdrawal", `{}`)
   _ = relabel(senior, mislabeled, `{"model":"other","serial":"s1","condition":"healthy"}`)
   Customer {
