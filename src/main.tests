@@ -299,9 +299,18 @@ test "only healthy dumps of the same model and length are evidence" with scenari
   })
 }
 
-fn repair(client: TestClient, damaged: Str, donor: Str? = none) -> Reply {
+// What's none is left out of the request.
+fn repair(
+  client: TestClient,
+  damaged: Str,
+  donor: Str? = none,
+  allow_bad_checksum: Bool? = none,
+  allow_same_board: Bool? = none,
+) -> Reply {
   var body = json.object().put("damaged", damaged)
   if donor is some(id) { body = body.put("donor", id) }
+  if allow_bad_checksum is some(given) { body = body.put("allow_bad_checksum", given) }
+  if allow_same_board is some(given) { body = body.put("allow_same_board", given) }
   client.post("/repairs", body.finish())
 }
 
@@ -368,8 +377,10 @@ test "reads of one board don't pass for three, even if a later dump links them" 
   })
 }
 
-fn expect_conflict(reply: Reply, code: Str) {
+// `naming` is an id that the message has to give.
+fn expect_conflict(reply: Reply, code: Str, naming: Str? = none) {
   expect reply.status() == 409 and reply.text_at("error") == code
+  if naming is some(id) { expect reply.text_at("message").contains(id) }
 }
 
 test "a repair needs a damaged dump, and a healthy donor of its model and length" with scenarios {
@@ -546,6 +557,14 @@ test "a repair never misses a correction or a dump that was saved before it" wit
   })
 }
 
+fn withdraw(senior: TestClient, id: Str) {
+  expect senior.put("/dumps/{id}/withdrawal", `{}`).status() == 204
+}
+
+fn reinstate(senior: TestClient, id: Str) {
+  expect senior.delete("/dumps/{id}/withdrawal").status() == 204
+}
+
 test "a withdrawn dump is kept, but is neither evidence nor a donor" with scenarios {
   with_server(() => {
     (ann, sam) = (hire("ann"), hire("sam", "senior"))
@@ -576,7 +595,7 @@ test "a senior can reinstate an original that was copied onto a board by hand" w
     expect ann.get("/dumps/{original}").text_at("withdrawal.saved_by") == "ann"
     expect ann.get("/dumps/{twice}").text_at("withdrawal.reason") == "saved twice"
 
-    expect sam.delete("/dumps/{original}/withdrawal").status() == 204
+    reinstate(sam, original)
     _ = save(ann, "repaired", "C1")
     expect ann.get("/maps/wm-100/2").json_at("evidence") == json.encode([original])
   })
@@ -588,7 +607,7 @@ test "a retried repair gets its report, though its donor has been withdrawn" wit
     (donor, damaged) = (save(owner, "healthy", "C1"), save(owner, "damaged", "K9"))
     retrying = owner.with_header("idempotency-key", "1")
     made = repair(retrying, damaged, donor)
-    expect owner.put("/dumps/{donor}/withdrawal", `{}`).status() == 204
+    withdraw(owner, donor)
     expect repair(retrying, damaged, donor).body == made.body
   })
 }
@@ -600,7 +619,7 @@ test "each write's retry gets its first reply and saves nothing, whatever came b
     (donor, damaged) = (save(owner, "healthy", "C1"), save(owner, "damaged", "K9"))
     (withdrawn, correction) =
       (save(owner, "healthy", "C2"), correct(owner, 0, 1, "unit", "wm-100/2").text_at("id"))
-    expect owner.put("/dumps/{withdrawn}/withdrawal", `{}`).status() == 204
+    withdraw(owner, withdrawn)
     _ = ["CC", "DD"].map(bytes => upload(owner, "model=wm-7&condition=healthy", bytes))
     checksum = declare(owner, "sum8", 0, 1, at: 1, map: "wm-7/2").text_at("id")
     writes: List<(Text, Text, Text)> = [
@@ -633,9 +652,8 @@ test "each write's retry gets its first reply and saves nothing, whatever came b
 }
 
 fn expect_still_evidence(reply: Reply, id: Str) {
-  expect_conflict(reply, "still_evidence")
-  message = reply.text_at("message")
-  expect message.contains(id) and message.contains("a senior can withdraw it")
+  expect_conflict(reply, "still_evidence", naming: id)
+  expect reply.text_at("message").contains("a senior can withdraw it")
 }
 
 test "a dump isn't repaired until its healthy copies are withdrawn" with scenarios {
@@ -653,7 +671,7 @@ test "a dump isn't repaired until its healthy copies are withdrawn" with scenari
     second = save(ann, "healthy", own, serial: "C2")
     for newest in [second, first] {
       expect_still_evidence(repair(ann, damaged), newest)
-      expect sam.put("/dumps/{newest}/withdrawal", `{}`).status() == 204
+      withdraw(sam, newest)
     }
 
     expect upload(ann, "model=WM-200&condition=healthy", own).status() == 201
@@ -664,7 +682,7 @@ test "a dump isn't repaired until its healthy copies are withdrawn" with scenari
     expect spans_at(made, "unjudged") == "" and spans_at(made, "changed") == "0..2 5..6 7..8"
     expect ann.get(made.text_at("file")).body == "AB97CDz."
 
-    expect sam.delete("/dumps/{first}/withdrawal").status() == 204
+    reinstate(sam, first)
     expect_still_evidence(repair(ann, damaged), first)
     again = repair(retrying, damaged)
     expect again.status() == 201 and again.body == made.body
@@ -683,7 +701,8 @@ test "neither copies outside the evidence nor allowed reads of its board stop a 
     ann = hire("ann")
     _ = [save(ann, "healthy", "C1", serial: "S1"), save(ann, "healthy", "K9.")]
     _ = [save(ann, "damaged", "K9"), save(ann, "repaired", "K9")]
-    expect repair_same_board(ann, save(ann, "damaged", "K9", serial: "S1")).status() == 201
+    expect repair(ann, save(ann, "damaged", "K9", serial: "S1"), allow_same_board: true).status()
+      == 201
   })
 }
 
@@ -692,15 +711,11 @@ test "a repair isn't saved after a copy that came while it was worked out" with 
     (ann, sam) = (hire("ann"), hire("sam", "senior"))
     _ = save_three_boards(ann)
     (withdrawn, damaged) = (save(ann, "healthy", "??97C?z!"), save(ann, "damaged", "??97C?z!"))
-    expect sam.put("/dumps/{withdrawn}/withdrawal", `{}`).status() == 204
+    withdraw(sam, withdrawn)
     is_upload = each(true, false)
     replies = simulate(only: [], () => tasks.map_index(2, task => {
       if task == 0 { return repair(ann, damaged) }
-      if is_upload {
-        _ = save(sam, "healthy", "??97C?z!")
-      } else {
-        expect sam.delete("/dumps/{withdrawn}/withdrawal").status() == 204
-      }
+      if is_upload { _ = save(sam, "healthy", "??97C?z!") } else { reinstate(sam, withdrawn) }
 
       sam.get("/dumps?condition=repaired")
     }))
@@ -915,7 +930,7 @@ test "a map has at most 32 checksums, even if two come at once" with scenarios {
     replies = simulate(only: [], () => tasks.map_index(2, _ => declare_first(owner)))
     expect replies.map(reply => reply.status()).sorted() == [201, 409]
     expect_conflict(declare(owner, "neg8", 0, 3, at: 3), "too_many")
-    expect owner.put("/dumps/{id}/withdrawal", `{}`).status() == 204
+    withdraw(owner, id)
     expect declare_first(owner).status() == 404
   })
 }
@@ -1026,7 +1041,7 @@ test "a failing dump is neither evidence nor a donor, until its checksum is remo
     twin = save(owner, "healthy", half_sound)
     expect_evidence(owner, shop.healthy, failing: [shop.blank, twin])
     expect_half_sound_repair(owner, shop)
-    expect owner.put("/dumps/{shop.blank}/withdrawal", `{}`).status() == 204
+    withdraw(owner, shop.blank)
     expect_evidence(owner, shop.healthy, failing: [twin])
 
     expect owner.delete("/maps/wm-100/10/checksums/{shop.first}").status() == 204
@@ -1049,7 +1064,7 @@ test "failing dumps have no say in a new checksum, and don't give a map evidence
     expect_conflict(declare(owner, "xor8", 0, 1, at: 1), "checksum_disagrees")
     expect declare_second(owner).status() == 201
 
-    expect owner.put("/dumps/{only}/withdrawal", `{}`).status() == 204
+    withdraw(owner, only)
     expect declare(owner, "xor8", 0, 1, at: 1).status() == 404
     expect correct(owner, 0, 1, "unit", "wm-100/10").status() == 404
     expect_conflict(repair(owner, save(owner, "damaged", half_sound)), "no_donor")
@@ -1090,26 +1105,20 @@ test "a checksum is judged by every dump that was saved before it" with scenario
   })
 }
 
-fn repair_anyway(client: TestClient, damaged: Str, is_allowed: Bool = true) -> Reply {
-  body = json.object().put("damaged", damaged).put("allow_bad_checksum", is_allowed)
-  client.post("/repairs", body.finish())
-}
-
-fn expect_bad_checksum(reply: Reply, id: Str) {
-  expect_conflict(reply, "bad_checksum")
-  expect reply.text_at("message").contains(id)
-}
-
 test "a file that fails a checksum is saved only on request, and its report stays" with scenarios {
   with_server(() => {
     (ann, sam) = (hire("ann"), hire("sam", "senior"))
     shop = SummedShop(sam)
     damaged = save(ann, "damaged", from_hex("10 20 ff ff ff 01 55 5e 00 7e"))
-    expect_bad_checksum(repair(ann, damaged), shop.second)
-    expect_bad_checksum(repair_anyway(ann, damaged, is_allowed: false), shop.second)
+    expect_conflict(repair(ann, damaged), "bad_checksum", naming: shop.second)
+    expect_conflict(
+      repair(ann, damaged, allow_bad_checksum: false),
+      "bad_checksum",
+      naming: shop.second,
+    )
     expect ids_in(ann.get("/dumps?condition=repaired")) == []
 
-    made = repair_anyway(ann, damaged)
+    made = repair(ann, damaged, allow_bad_checksum: true)
     expect_repair(ann, made, "10 20 30 60 ff 01 55 5e 00 7e", unjudged: "", changed: "2..4")
     expect readings_in(made) == [(shop.first, 96, 96, true), (shop.second, 94, 341, false)]
     expect made.json_at("checksums.1")
@@ -1130,8 +1139,8 @@ test "a correction wins over a sound block, and nothing is recalculated" with sc
     owner = log_in("owner")
     shop = SummedShop(owner)
     correction = correct(owner, 5, 6, "fixed", "wm-100/10").text_at("id")
-    expect_bad_checksum(repair(owner, shop.damaged), shop.second)
-    made = repair_anyway(owner, shop.damaged)
+    expect_conflict(repair(owner, shop.damaged), "bad_checksum", naming: shop.second)
+    made = repair(owner, shop.damaged, allow_bad_checksum: true)
     expect_repair(
       owner,
       made,
@@ -1337,7 +1346,7 @@ test "a relabeling as repaired withdraws the copies too, and marks the board" wi
     expect sam.get("/dumps/{twin}").text_at("withdrawal.reason")
       == "the same bytes were uploaded as repaired"
 
-    expect sam.delete("/dumps/{twin}/withdrawal").status() == 204
+    reinstate(sam, twin)
     _ = expect_relabeled(sam, made, `{"serial":"S2"}`, `WM-100 repaired "S2"`)
     expect_boards(sam.get("/maps/wm-100/2"), [other, twin], boards: 2)
     for serial in ["S1", "S2"] {
@@ -1396,7 +1405,7 @@ test "when two seniors relabel a dump at once, only one of them does" with scena
 
     first = if replies[0].status() == 201 { 0 } else { 1 }
     new_id = replies[first].text_at("id")
-    expect_replaced_by(replies[1 - first], new_id)
+    expect_conflict(replies[1 - first], "relabeled", naming: new_id)
     expect seniors[0].get("/dumps/{id}").text_at("relabeled_as") == new_id
     expect withdrawals_in(seniors[0].get("/dumps"))
       == [(serials[first], none), ("S1", "relabeled as {new_id}")]
@@ -1421,7 +1430,7 @@ test "a repair never misses a relabeling that was saved before it" with scenario
     if made.status() == 201 {
       expect made.text_at("id") < relabeled.text_at("id")
     } else if id == damaged {
-      expect_replaced_by(made, relabeled.text_at("id"))
+      expect_conflict(made, "relabeled", naming: relabeled.text_at("id"))
     } else if made.text_at("error") != "map_changed" {
       expect_conflict(made, "donor_not_healthy")
     }
@@ -1429,9 +1438,8 @@ test "a repair never misses a relabeling that was saved before it" with scenario
 }
 
 fn expect_drops_evidence(reply: Reply, count: Int, newest: Str) {
-  expect_conflict(reply, "drops_evidence")
-  message = reply.text_at("message")
-  expect message.contains(newest) and message.words().has("{count}")
+  expect_conflict(reply, "drops_evidence", naming: newest)
+  expect reply.text_at("message").words().has("{count}")
 }
 
 test "a checksum that some of the evidence fails is declared only on request" with scenarios {
@@ -1479,15 +1487,11 @@ test "a declaration doesn't drop a dump that came while it was worked out" with 
     (ann, sam) = (hire("ann"), hire("sam", "senior"))
     for bytes in summed_boards { _ = save(ann, "healthy", bytes) }
     withdrawn = save(ann, "healthy", blank)
-    expect sam.put("/dumps/{withdrawn}/withdrawal", `{}`).status() == 204
+    withdraw(sam, withdrawn)
     is_upload = each(true, false)
     replies = simulate(only: [], () => tasks.map_index(2, task => {
       if task == 0 { return declare_first(sam) }
-      if is_upload {
-        _ = save(ann, "healthy", blank)
-      } else {
-        expect sam.delete("/dumps/{withdrawn}/withdrawal").status() == 204
-      }
+      if is_upload { _ = save(ann, "healthy", blank) } else { reinstate(sam, withdrawn) }
 
       ann.get("/maps/wm-100/10")
     }))
@@ -1512,11 +1516,6 @@ fn save_two_models(client: TestClient) -> List<Text> {
   save_three_boards(client, has_serials: true, model: "WM-9")
 }
 
-fn expect_replaced_by(reply: Reply, new_id: Str) {
-  expect_conflict(reply, "relabeled")
-  expect reply.text_at("message").contains(new_id)
-}
-
 test "a relabeled dump is repaired only under its new id, and its saved repair stays"
     with scenarios {
   with_server(() => {
@@ -1528,8 +1527,8 @@ test "a relabeled dump is repaired only under its new id, and its saved repair s
     expect first.status() == 201 and ann.get(first.text_at("file")).body == "XY97ZZz."
 
     d2 = expect_relabeled(sam, d, `{"model": "WM-9"}`, "WM-9 damaged null")
-    expect_replaced_by(repair(ann, d), d2)
-    expect_replaced_by(repair(ann, d, donor: "nothing"), d2)
+    expect_conflict(repair(ann, d), "relabeled", naming: d2)
+    expect_conflict(repair(ann, d, donor: "nothing"), "relabeled", naming: d2)
     again = repair(retrying, d)
     expect again.status() == 201 and again.body == first.body
     expect ids_in(ann.get("/dumps?condition=repaired")) == [first.text_at("id")]
@@ -1538,7 +1537,7 @@ test "a relabeled dump is repaired only under its new id, and its saved repair s
 
     power_loss()
     start([])
-    expect_replaced_by(repair(ann, d), d2)
+    expect_conflict(repair(ann, d), "relabeled", naming: d2)
     expect ann.get("/repairs/{first.text_at("id")}").body == first.body
     expect ann.get(first.text_at("file")).body == "XY97ZZz."
   })
@@ -1628,40 +1627,30 @@ test "a label in a query loses nothing but the blanks at its ends, or is refused
   })
 }
 
-fn repair_same_board(client: TestClient, damaged: Str, is_allowed: Bool = true) -> Reply {
-  body = json.object().put("damaged", damaged).put("allow_same_board", is_allowed)
-  client.post("/repairs", body.finish())
-}
-
-fn expect_same_board(reply: Reply, id: Str) {
-  expect_conflict(reply, "same_board")
-  expect reply.text_at("message").contains(id)
-}
-
 test "a board that's in its own evidence is repaired only on request" with scenarios {
   with_server(() => {
     (ann, sam) = (hire("ann"), hire("sam", "senior"))
     healthy = save_two_models(ann)
     x = save(ann, "healthy", "??47C?z!", serial: "C4", model: "WM-9")
     e = save(ann, "damaged", "??48C?z!", serial: "c4", model: "WM-9")
-    expect_same_board(repair(ann, e), x)
-    expect_same_board(repair(ann, e, donor: healthy[0]), x)
+    expect_conflict(repair(ann, e), "same_board", naming: x)
+    expect_conflict(repair(ann, e, donor: healthy[0]), "same_board", naming: x)
     expect ids_in(ann.get("/dumps?condition=repaired")) == []
-    expect sam.put("/dumps/{x}/withdrawal", `{}`).status() == 204
+    withdraw(sam, x)
     made = repair(ann, e)
     expect made.status() == 201 and made.text_at("donor") == healthy[2]
     expect ann.get(made.text_at("file")).body == "AB48CDz."
 
     f = save(ann, "damaged", "??13C?x!", serial: "A1", model: "WM-9")
-    expect_same_board(repair(ann, f), healthy[0])
-    expect_same_board(repair_same_board(ann, f, is_allowed: false), healthy[0])
-    allowed = repair_same_board(ann, f)
+    expect_conflict(repair(ann, f), "same_board", naming: healthy[0])
+    expect_conflict(repair(ann, f, allow_same_board: false), "same_board", naming: healthy[0])
+    allowed = repair(ann, f, allow_same_board: true)
     expect allowed.status() == 201 and allowed.text_at("donor") == healthy[2]
     expect ann.get(allowed.text_at("file")).body == "AB13CDx."
 
     twin = save(ann, "damaged", "AB22CDx.", serial: "A2", model: "WM-9")
     expect_still_evidence(repair(ann, twin), healthy[1])
-    expect_still_evidence(repair_same_board(ann, twin), healthy[1])
+    expect_still_evidence(repair(ann, twin, allow_same_board: true), healthy[1])
 
     other_model = repair(ann, save(ann, "damaged", "??13Z?x!", serial: "A1", model: "WM-90"))
     expect other_model.status() == 201 and ann.get(other_model.text_at("file")).body == "XY13ZZx."
@@ -1680,19 +1669,31 @@ test "same_board names the newest read in the evidence, and comes after bad_chec
     // One of these fails a checksum, and the other has another length.
     for bytes in [blank, from_hex("10")] { _ = save(owner, "healthy", bytes, serial: "S1") }
     unsound = save(owner, "damaged", from_hex("10 20 ff ff ff 01 55 5e 00 7e"), serial: "S1")
-    expect_bad_checksum(repair(owner, unsound), shop.second)
-    expect_bad_checksum(repair_same_board(owner, unsound), shop.second)
+    expect_conflict(repair(owner, unsound), "bad_checksum", naming: shop.second)
+    expect_conflict(
+      repair(owner, unsound, allow_same_board: true),
+      "bad_checksum",
+      naming: shop.second,
+    )
     for newest in reads.reversed() {
-      expect_same_board(repair_anyway(owner, unsound), newest)
-      expect owner.put("/dumps/{newest}/withdrawal", `{}`).status() == 204
+      expect_conflict(
+        repair(owner, unsound, allow_bad_checksum: true),
+        "same_board",
+        naming: newest,
+      )
+      withdraw(owner, newest)
     }
 
     retrying = owner.with_header("idempotency-key", "1")
-    made = repair_anyway(retrying, unsound)
+    made = repair(retrying, unsound, allow_bad_checksum: true)
     expect made.status() == 201
-    expect owner.delete("/dumps/{reads[0]}/withdrawal").status() == 204
-    expect_same_board(repair_anyway(owner, unsound), reads[0])
-    expect repair_anyway(retrying, unsound).body == made.body
+    reinstate(owner, reads[0])
+    expect_conflict(
+      repair(owner, unsound, allow_bad_checksum: true),
+      "same_board",
+      naming: reads[0],
+    )
+    expect repair(retrying, unsound, allow_bad_checksum: true).body == made.body
   })
 }
 
@@ -1701,11 +1702,11 @@ test "a repair isn't saved after a read of its board that came meanwhile" with s
     (ann, sam) = (hire("ann"), hire("sam", "senior"))
     _ = save_three_boards(ann)
     withdrawn = save(ann, "healthy", "??47C?z!", serial: "C4")
-    expect sam.put("/dumps/{withdrawn}/withdrawal", `{}`).status() == 204
+    withdraw(sam, withdrawn)
     damaged = save(ann, "damaged", "??48C?z!", serial: "C4")
     replies = simulate(only: [], () => tasks.map_index(2, task => {
       if task == 0 { return repair(ann, damaged) }
-      expect sam.delete("/dumps/{withdrawn}/withdrawal").status() == 204
+      reinstate(sam, withdrawn)
       sam.get("/dumps?condition=repaired")
     }))
 
@@ -1727,7 +1728,7 @@ test "a dump is relabeled once, and then only its new dump can be" with scenario
     h = save(sam, "healthy", "QQ00QQq!", model: "T1")
     h2 = expect_relabeled(sam, h, `{"model": "T2"}`, "T2 healthy null")
     for labels in [`{"model": "T3"}`, `{"model": "T1"}`] {
-      expect_replaced_by(relabel(sam, h, labels), h2)
+      expect_conflict(relabel(sam, h, labels), "relabeled", naming: h2)
     }
 
     expect ids_in(sam.get("/dumps")) == [h2, h]
@@ -1736,15 +1737,15 @@ test "a dump is relabeled once, and then only its new dump can be" with scenario
     expect_boards(sam.get("/maps/T2/8"), [], boards: 0)
     expect_boards(sam.get("/maps/T3/8"), [h3], boards: 1)
 
-    expect sam.put("/dumps/{h}/withdrawal", `{}`).status() == 204
+    withdraw(sam, h)
     power_loss()
     start([])
     expect [h, h2, h3].map(id => sam.get("/dumps/{id}").json_at("relabeled_as"))
       == [json.quote(h2), json.quote(h3), "null"]
-    expect_replaced_by(repair(sam, h), h2)
+    expect_conflict(repair(sam, h), "relabeled", naming: h2)
 
-    expect sam.delete("/dumps/{h}/withdrawal").status() == 204
-    expect_replaced_by(relabel(sam, h, `{"model": "T3"}`), h2)
+    reinstate(sam, h)
+    expect_conflict(relabel(sam, h, `{"model": "T3"}`), "relabeled", naming: h2)
   })
 }
 
@@ -1846,7 +1847,9 @@ fn PlainShop.relabel(edit self, client: TestClient, pick: u8, sent: SentLabels) 
   at = Int(pick) % @dumps.size
   earlier = @dumps[at]
   reply = relabel(client, earlier.id, sent.body())
-  if earlier.relabeled_as is some(new_id) { return expect_replaced_by(reply, new_id) }
+  if earlier.relabeled_as is some(new_id) {
+    return expect_conflict(reply, "relabeled", naming: new_id)
+  }
 
   var wanted = copy earlier
   if sent.appliance is some(appliance) { wanted.appliance = appliance }
@@ -1904,7 +1907,10 @@ fn PlainShop.repair(edit self, client: TestClient, appliance: Appliance, custome
 fn PlainShop.repair_saved(edit self, client: TestClient, saved: PlainDump) {
   PlainDump { id: damaged, appliance, read: customer, .. } = saved
   var reply = repair(client, damaged)
-  if saved.relabeled_as is some(new_id) { return expect_replaced_by(reply, new_id) }
+  if saved.relabeled_as is some(new_id) {
+    return expect_conflict(reply, "relabeled", naming: new_id)
+  }
+
   if saved.condition is not :damaged { return expect_conflict(reply, "not_damaged") }
 
   healthy = @evidence(appliance).map(it => it.read)
@@ -1925,18 +1931,22 @@ fn PlainShop.repair_saved(edit self, client: TestClient, saved: PlainDump) {
   }
 
   (bytes, checks) = (plain.bytes_for(read.bits), @checks.filter(it => it.appliance == appliance))
-  var body = json.object().put("damaged", damaged)
+  var allow_bad_checksum: Bool? = none
   if checks.first_where(it => not it.rule.passes(bytes)) is some(oldest) {
-    expect_bad_checksum(reply, oldest.id)
-    expect_bad_checksum(repair_same_board(client, damaged), oldest.id)
-    body = body.put("allow_bad_checksum", true)
-    reply = repair_anyway(client, damaged)
+    expect_conflict(reply, "bad_checksum", naming: oldest.id)
+    expect_conflict(
+      repair(client, damaged, allow_same_board: true),
+      "bad_checksum",
+      naming: oldest.id,
+    )
+    allow_bad_checksum = true
+    reply = repair(client, damaged, allow_bad_checksum: allow_bad_checksum)
   }
 
   if customer.serial is not none
       and @evidence(appliance).last_where(it => it.read.serial == customer.serial) is some(newest) {
-    expect_same_board(reply, newest.id)
-    reply = client.post("/repairs", body.put("allow_same_board", true).finish())
+    expect_conflict(reply, "same_board", naming: newest.id)
+    reply = repair(client, damaged, allow_bad_checksum: allow_bad_checksum, allow_same_board: true)
   }
 
   expect reply.int_at("boards") == plain.boards_among(healthy)
@@ -2056,13 +2066,13 @@ fn set_up_shop(name: Str) -> Customer {
   donor = save(technician, "healthy", "abc", model: name)
   damaged = save(technician, "damaged", "abd", serial: name, model: name)
   _ = repair(technician, damaged, donor)
-  _ = repair_anyway(technician, damaged, is_allowed: false)
-  _ = repair_same_board(technician, damaged)
+  _ = repair(technician, damaged, allow_bad_checksum: false)
+  _ = repair(technician, damaged, allow_same_board: true)
   _ = correct(senior, 0, 2, "unit", "{name}/3")
   checksum = declare_each_method(senior, name)[0].text_at("id")
   _ = senior.delete("/maps/{name}/22/checksums/{checksum}")
   unsound = save(technician, "damaged", "?".repeat(22), model: name)
-  _ = repair_anyway(technician, unsound)
+  _ = repair(technician, unsound, allow_bad_checksum: true)
   mislabeled = save(technician, "healthy", "xyz", model: name)
   _ = senior.put("/dumps/{mislabeled}/withdrawal", `{}`)
   _ = relabel(senior, mislabeled, `{"model":"other","serial":"s1","condition":"healthy"}`)
