@@ -1,17 +1,8 @@
 import random
 import ./dump { Label }
+import ./samples
 
-fn read_of(serial: Label?, sha256: Str) -> Dump {
-  Dump {
-    model: "M",
-    length: 1,
-    condition: :healthy,
-    serial,
-    sha256,
-    saved_by: "ann",
-    saved_at: Moment.epoch(),
-  }
-}
+fn read_of(serial: Label?, bytes: Str) -> Dump { samples.labels(:healthy, bytes, serial) }
 
 test "dumps that share a serial or their bytes count as one board" {
   expect count([]) == 0

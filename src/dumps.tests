@@ -1,17 +1,9 @@
+import ./samples
+
 // No route saves such a model today, so this starts from a stored row.
 test "a model from before the limit on dots can be mended, but isn't carried over" {
   var state = State {}
-  earlier = Dump {
-    model: "WM-9/..",
-    length: 2,
-    condition: :healthy,
-    serial: none,
-    sha256: dump.checksum("C1"),
-    saved_by: "ann",
-    saved_at: Moment.epoch(),
-  }
-
-  state.add_dump("a", earlier, "C1".bytes)
+  samples.add_dump(edit state, "a", :healthy, "C1", model: "WM-9/..")
   sent = NewLabels { model: none, serial: "S1", condition: none }
   expect save_relabeled(edit state, "a", sent, "b", "sam", Moment.epoch()) fails error.Error {
     status: 400,

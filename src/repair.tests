@@ -1,11 +1,9 @@
 import ./byte_map { Correction }
 import ./checksums { Checksum }
 import ./dump { Condition }
-import ./plain {
-  Check, Mark, Read, Serial, boards_among, bytes_for, expected_kind, kind_in_repair, length,
-}
+import ./plain { Check, Mark, Read, boards_among, bytes_for, expected_kind, kind_in_repair, length }
+import ./samples { add_dump, withdraw }
 import ./spans { Span }
-import ./state { SavedCorrection, Withdrawal }
 
 data Upload { read: Read, condition: Condition, is_other_model: Bool, is_withdrawn: Bool }
 
@@ -20,42 +18,27 @@ table Neighbor | model: Str | length: dump.Length {
   longer_name  | "M4"       | 4
 }
 
-fn labels_for(model: dump.Label, condition: Condition, serial: Serial?, bytes: [u8]) -> Dump {
-  Dump {
-    model,
-    length,
-    condition,
-    serial: if serial is some(given) { dump.read_label(given.name) } else { none },
-    sha256: dump.checksum(bytes),
-    saved_by: "ann",
-    saved_at: Moment.epoch(),
-  }
-}
-
 fn shop_with(uploads: [Upload], marks: [Mark], customer: [u8]) -> State {
   var state = State {}
-  labels = labels_for("M", :damaged, none, customer)
-  state.add_dump("customer", labels, customer)
+  add_dump(edit state, "customer", :damaged, customer)
   for number, upload in uploads {
     (id, bytes) = (number.zero_pad(6), bytes_for(upload.read.bits))
     model: dump.Label = if upload.is_other_model { "N" } else { "M" }
-    state.add_dump(id, labels_for(model, upload.condition, upload.read.serial, bytes), bytes)
+    serial = if upload.read.serial is some(given) { dump.read_label(given.name) } else { none }
+    add_dump(edit state, id, upload.condition, bytes, serial, model)
     if upload.is_withdrawn { withdraw(edit state, id) }
   }
 
-  for number, mark in marks { add_mark(edit state, labels.layout(), number, mark) }
+  for number, mark in marks {
+    add_mark(edit state, Layout { model: "M", length }, number, mark)
+  }
 
   state
 }
 
-fn withdraw(edit state: State, id: Str) {
-  state.withdrawals.insert(id, Withdrawal { reason: "", saved_by: "sam", saved_at: Moment.epoch() })
-}
-
 fn add_mark(edit state: State, layout: Layout, number: Int, mark: Mark) {
   correction = Correction { span: mark.span(), kind: mark.kind }
-  saved = SavedCorrection { correction, reason: "", saved_by: "sam", saved_at: Moment.epoch() }
-  state.corrections.insert((layout, number.zero_pad(6)), saved)
+  samples.add_correction(edit state, layout, number.zero_pad(6), correction)
 }
 
 fn is_listed(spans: [Span], at: Int) -> Bool {
@@ -162,14 +145,14 @@ test "a draft is saved as it is, unless its map has changed meanwhile" {
   own: [u8; 4] = [7; 4]
   var state = shop_with([kept, kept, Upload { ..kept, is_withdrawn: true }], [mark], own)
   bad: [u8; 4] = [0, 0, 0, 1]
-  state.add_dump("failing", labels_for("M", :healthy, none, bad), bad)
+  add_dump(edit state, "failing", :healthy, bad)
   add_checksum(edit state, "M", "first")
   made = draft(state, "customer", none)
 
   (change, new) = (each(Meanwhile.all), bytes_for([false; 4]))
   match change {
-    :healthy_upload => state.add_dump("new", labels_for("M", :healthy, none, new), new)
-    :healthy_copy => state.add_dump("new", labels_for("M", :healthy, none, own), own)
+    :healthy_upload => add_dump(edit state, "new", :healthy, new)
+    :healthy_copy => add_dump(edit state, "new", :healthy, own)
     :withdrawal => withdraw(edit state, "000000")
     :reinstatement => state.withdrawals.remove("000002")
     :correction =>
@@ -181,11 +164,11 @@ test "a draft is saved as it is, unless its map has changed meanwhile" {
       state.checksums.remove((Layout { model: "M", length }, "first"))
       add_checksum(edit state, "M", "second")
     }
-    :failing_upload => state.add_dump("new", labels_for("M", :healthy, none, bad), bad)
+    :failing_upload => add_dump(edit state, "new", :healthy, bad)
     :failing_withdrawal => withdraw(edit state, "failing")
     :other_map_checksum => add_checksum(edit state, "N", "second")
-    :damaged_upload => state.add_dump("new", labels_for("M", :damaged, none, new), new)
-    :other_model_upload => state.add_dump("new", labels_for("N", :healthy, none, new), new)
+    :damaged_upload => add_dump(edit state, "new", :damaged, new)
+    :other_model_upload => add_dump(edit state, "new", :healthy, new, model: "N")
     :other_map_correction => add_mark(edit state, Layout { model: "N", length }, 1, mark)
     :same_repair => save(edit state, "first", made, "bo", Moment.epoch())
   }

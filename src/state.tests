@@ -1,19 +1,10 @@
 // These tests break each rule in `State.rules` on purpose. The routes never do, so nothing else
 // would notice if a rule were weakened or removed.
 import ./dump { Condition }
+import ./samples { add_dump, withdraw }
 import ./spans { Span }
 
-fn sample(condition: Condition) -> Dump {
-  Dump {
-    model: "WM-100",
-    length: 2,
-    condition,
-    serial: none,
-    sha256: "{condition.name} checksum",
-    saved_by: "ann",
-    saved_at: Moment.epoch(),
-  }
-}
+const layout = Layout { model: "M", length: 2 }
 
 fn add_repair(edit state: State, id: Str, donor: Str) {
   findings = Findings { unit: [Span { start: 1, end: 2 }], unjudged: [], changed: [] }
@@ -21,7 +12,7 @@ fn add_repair(edit state: State, id: Str, donor: Str) {
 }
 
 fn add_repair_file(edit state: State, id: Str, donor: Str, file: [u8], findings: Findings) {
-  state.add_dump(id, Dump { ..sample(:repaired), length: file.size }, file)
+  add_dump(edit state, id, :repaired, file)
   state.reports.insert(id, Report { damaged: "damaged", donor, boards: 1, findings })
 }
 
@@ -29,10 +20,10 @@ fn add_repair_file(edit state: State, id: Str, donor: Str, file: [u8], findings:
 // has been relabeled.
 fn broken_rule(role: Role = :owner, make_edit: fn(edit State)) -> Text? {
   var before = State {}
-  before.add_dump("healthy", sample(:healthy), [1, 2])
-  before.add_dump("damaged", sample(:damaged), [3, 4])
+  add_dump(edit before, "healthy", :healthy, [1, 2])
+  add_dump(edit before, "damaged", :damaged, [3, 4])
   add_repair(edit before, "repaired", donor: "healthy")
-  before.add_dump("mislabeled", Dump { ..sample(:damaged), serial: "S1" }, [3, 4])
+  add_dump(edit before, "mislabeled", :damaged, [3, 4], serial: "S1")
   before.relabelings.insert("mislabeled", "damaged")
 
   var after = copy before, tx = saved_state.fake_tx("ann", Moment.epoch(), role.rank)
@@ -44,8 +35,8 @@ fn broken_rule(role: Role = :owner, make_edit: fn(edit State)) -> Text? {
 
 test "a dump's labels never change" {
   rule = "a dump's labels never change"
-  expect broken_rule(state => state.add_dump("new", sample(:healthy), [1, 2])) is none
-  expect broken_rule(state => state.dumps.put("damaged", sample(:healthy))) == rule
+  expect broken_rule(state => add_dump(edit state, "new", :healthy, [1, 2])) is none
+  expect broken_rule(state => state.dumps.put("damaged", samples.labels(:healthy, [3, 4]))) == rule
   expect broken_rule(state => state.dumps.remove("damaged")) == rule
 }
 
@@ -81,8 +72,8 @@ test "a donor is a healthy dump of the same model and length" {
   }
 
   for other in [
-    Dump { ..sample(:healthy), model: "DW-7" },
-    Dump { ..sample(:healthy), length: 3 },
+    samples.labels(:healthy, [0, 0], model: "DW-7"),
+    samples.labels(:healthy, [0, 0, 0]),
   ] {
     expect broken_rule(state => {
       state.add_dump("other", other, List.filled(other.length, u8(0)))
@@ -110,30 +101,32 @@ test "a repair file keeps what its report says, and is otherwise the donor's" {
 }
 
 test "a repair file is labeled as repaired" {
+  findings = Findings { unit: [], unjudged: [], changed: [] }
   expect broken_rule(state => {
-    state.add_dump("new", sample(:healthy), [1, 4])
-    state.reports.insert(
-      "new",
-      state.reports.get("repaired") else panic("it's in every test's shop"),
-    )
+    add_dump(edit state, "new", :healthy, [1, 2])
+    state.reports.insert("new", Report {
+      damaged: "damaged",
+      donor: "healthy",
+      boards: 1,
+      findings,
+    })
   }) == "a repair file is labeled as repaired"
 }
 
 test "nothing that comes from a repair is saved as healthy" {
-  copied = Dump { ..sample(:repaired), condition: :healthy }
-  expect broken_rule(state => state.add_dump("new", copied, [1, 4]))
+  expect broken_rule(state => add_dump(edit state, "new", :healthy, [1, 4]))
     == "nothing that comes from a repair is saved as healthy"
 }
 
 test "a repair is recognized by its checksum, or by its model and serial" {
   var state = State {}
   condition = each(Condition.all)
-  state.add_dump("saved", Dump { ..sample(condition), serial: "S1", sha256: "x" }, [1, 4])
-  state.add_dump("unnamed", sample(:repaired), [1, 5])
+  add_dump(edit state, "saved", condition, [1, 4], serial: "S1")
+  add_dump(edit state, "unnamed", :repaired, [1, 5])
 
-  read = Dump { ..sample(:healthy), sha256: "y" }
+  read = samples.labels(:healthy, [1, 6])
   is_repaired = condition is :repaired
-  expect state.comes_from_repair(Dump { ..read, model: "DW-7", sha256: "x" }) == is_repaired
+  expect state.comes_from_repair(samples.labels(:healthy, [1, 4], model: "DW-7")) == is_repaired
   expect state.comes_from_repair(Dump { ..read, serial: "S1" }) == is_repaired
   expect not state.comes_from_repair(Dump { ..read, model: "DW-7", serial: "S1" })
   expect not state.comes_from_repair(Dump { ..read, serial: "S2" })
@@ -142,8 +135,7 @@ test "a repair is recognized by its checksum, or by its model and serial" {
 
 fn add_correction(edit state: State, start: Size, end: Size) {
   correction = Correction { span: Span { start, end }, kind: :unit }
-  saved = SavedCorrection { correction, reason: "", saved_by: "ann", saved_at: Moment.epoch() }
-  state.corrections.insert((sample(:healthy).layout(), "new"), saved)
+  samples.add_correction(edit state, layout, "new", correction)
 }
 
 test "only a senior corrects a map" {
@@ -158,10 +150,6 @@ test "a correction is inside its map" {
     == "a correction is inside its map"
 }
 
-fn withdraw(edit state: State, id: Str) {
-  state.withdrawals.put(id, Withdrawal { reason: "", saved_by: "ann", saved_at: Moment.epoch() })
-}
-
 test "only a senior or a new repaired copy withdraws evidence" {
   rule = "only a senior or a new repaired copy withdraws evidence"
   expect broken_rule(:senior, state => withdraw(edit state, "healthy")) is none
@@ -171,8 +159,7 @@ test "only a senior or a new repaired copy withdraws evidence" {
 
   is_copy = each(true, false)
   broken = broken_rule(:technician, state => {
-    copied = sample(if is_copy { :healthy } else { :damaged })
-    state.add_dump("new", Dump { ..copied, condition: :repaired }, [1, 2])
+    add_dump(edit state, "new", :repaired, if is_copy { [1, 2] } else { [3, 4] })
     withdraw(edit state, "healthy")
   })
 
@@ -189,7 +176,7 @@ test "a withdrawn dump can't be a donor" {
 // It passes if a dump's two bytes are the same.
 fn add_checksum(edit state: State, at: Size = 1) {
   checksum = Checksum { method: :sum8, stretch: Span { start: 0, end: 1 }, at, order: :big }
-  state.checksums.insert((sample(:healthy).layout(), "new"), checksum)
+  state.checksums.insert((layout, "new"), checksum)
 }
 
 test "only a senior changes a map's checksums" {
@@ -213,7 +200,7 @@ test "a donor passes its map's checksums" {
 test "a report shows what each checksum makes of its file" {
   expect broken_rule(state => {
     add_checksum(edit state)
-    state.add_dump("passing", sample(:healthy), [1, 1])
+    add_dump(edit state, "passing", :healthy, [1, 1])
     add_repair(edit state, "new", donor: "passing")
   }) == "a report shows what each checksum makes of its file"
 }
