@@ -1,34 +1,25 @@
 // These tests run the real server on a simulated network, disk and clock.
-import codec
-import json { Json }
+import json
 import tasks
 import server/access_test { Customer }
 import server/request_search
-import server/scenarios { Reply, TestClient, anonymous, as_user, power_loss, start }
+import server/scenarios { Reply, TestClient, anonymous, power_loss, start }
 import ./dump { Condition }
 import ./plain { Check, Mark, Read, Serial }
 import ./spans { Span }
+import ./scenes/helpers {
+  add_account, change_password, correct, declare, expect_boards, expect_conflict,
+  expect_drops_evidence, expect_repair, expect_still_evidence, file, from_hex, hire, id_of, ids_in,
+  labels_in, log_in, map_of, readings_in, reinstate, relabel, repair, save, spans_at, try_login,
+  upload, withdraw,
+}
+import ./scenes/shops {
+  SummedShop, blank, declare_each_method, declare_first, declare_second, half_sound,
+  save_three_boards, save_two_models, summed_boards, three_boards,
+}
 
-fn with_server(scene: fn()) {
+pub fn with_server(scene: fn()) {
   scenarios.run(main, settings: ["OWNER_NAME=owner", "OWNER_PASSWORD=owner password"], scene)
-}
-
-fn try_login(name: Str, password: Str) -> Reply {
-  anonymous().post("/login", json.object().put("name", name).put("password", password).finish())
-}
-
-fn log_in(name: Str) -> TestClient { as_user(name).with_login(try_login(name, "{name} password")) }
-
-fn id_of(name: Str) -> Text { try_login(name, "{name} password").text_at("id") }
-
-fn add_account(client: TestClient, name: Str, role: Str) -> Reply {
-  account = json.object().put("name", name).put("password", "{name} password").put("role", role)
-  client.post("/technicians", account.finish())
-}
-
-fn hire(name: Str, role: Str = "technician") -> TestClient {
-  expect add_account(log_in("owner"), name, role).status() == 201
-  log_in(name)
 }
 
 test "only a senior adds people, and never above their own role" with scenarios {
@@ -98,13 +89,6 @@ test "two owners who oust each other at once leave the shop with one" with scena
   })
 }
 
-fn change_password(client: TestClient, current: Str, next: Str) -> Reply {
-  client.put(
-    "/me/password",
-    json.object().put("old_password", current).put("password", next).finish(),
-  )
-}
-
 test "a technician replaces the password that they were given" with scenarios {
   with_server(() => {
     ann = hire("ann")
@@ -113,10 +97,6 @@ test "a technician replaces the password that they were given" with scenarios {
     expect try_login("ann", "ann password").status() == 401
     expect try_login("ann", "known only to her").status() == 200
   })
-}
-
-fn upload(client: TestClient, labels: Str, bytes: [u8]) -> Reply {
-  client.call_with_bytes("POST", "/dumps?{labels}", bytes)
 }
 
 test "a dump is saved with its labels, in one spelling" with scenarios {
@@ -150,27 +130,6 @@ test "a form isn't saved as if it were the dump inside it" with scenarios {
     form = "--x\r\nContent-Disposition: form-data; name=file\r\n\r\nabc\r\n--x--\r\n"
     expect upload(ann, "model=m&condition=healthy", form).status() == 415
   })
-}
-
-// Uploads a dump that has to be accepted, and returns its id.
-fn save(
-  client: TestClient,
-  condition: Str,
-  bytes: [u8],
-  serial: Str? = none,
-  model: Str = "wm-100",
-) -> Text {
-  var labels = "model={model}&condition={condition}"
-  if serial is some(given) { labels += "&serial={given}" }
-  saved = upload(client, labels, bytes)
-  expect saved.status() == 201
-  saved.text_at("id")
-}
-
-fn file(client: TestClient, id: Str) -> List<u8> {
-  reply = client.get("/dumps/{id}/file")
-  expect reply.status() == 200
-  reply.bytes()
 }
 
 test "a dump comes back byte for byte after a power loss" with scenarios {
@@ -231,10 +190,6 @@ test "dumps are listed newest first, by model and condition" with scenarios {
   })
 }
 
-fn ids_in(page: Reply) -> List<Text> {
-  List.filled_by(page.int_at("dumps.size"), at => page.text_at("dumps.{at}.id"))
-}
-
 fn upload_with_key(client: TestClient, key: Int) -> Reply {
   upload(client.with_header("idempotency-key", "{key}"), "model=m&condition=healthy", "dump {key}")
 }
@@ -254,20 +209,6 @@ test "whatever fails, an acknowledged dump is kept and a retry doesn't save it t
 
     expect ann.get("/dumps").int_at("dumps.size") == 2
   })
-}
-
-// Writes a reply's list of spans as "0..2 5..6".
-fn spans_at(reply: Reply, field: Str) -> Text {
-  List
-    .filled_by(reply.int_at("{field}.size"), at => {
-      "{reply.int_at("{field}.{at}.start")}..{reply.int_at("{field}.{at}.end")}"
-    })
-    .join(" ")
-}
-
-fn map_of(client: TestClient, length: Int) -> Text {
-  map = client.get("/maps/wm-100/{length}")
-  ["fixed", "unit", "unknown"].map(kind => "{kind} [{spans_at(map, kind)}]").join(" ")
 }
 
 test "a map is learned as healthy dumps arrive" with scenarios {
@@ -296,36 +237,6 @@ test "only healthy dumps of the same model and length are evidence" with scenari
     expect ann.get("/maps/wm-100/3").json_at("evidence") == json.encode([id])
     expect ann.get("/maps/wm-100%2F01/3").json_at("evidence") == json.encode([other])
     expect ann.get("/maps/wm-100/{each(-1, 0, dump.max_length + 1)}").status() == 404
-  })
-}
-
-// What's none is left out of the request.
-fn repair(
-  client: TestClient,
-  damaged: Str,
-  donor: Str? = none,
-  allow_bad_checksum: Bool? = none,
-  allow_same_board: Bool? = none,
-) -> Reply {
-  var body = json.object().put("damaged", damaged)
-  if donor is some(id) { body = body.put("donor", id) }
-  if allow_bad_checksum is some(given) { body = body.put("allow_bad_checksum", given) }
-  if allow_same_board is some(given) { body = body.put("allow_same_board", given) }
-  client.post("/repairs", body.finish())
-}
-
-// These differ at offsets 2, 3 and 6.
-const three_boards: List<Text> = ["AB11CDx.", "AB22CDx.", "AB31CDy."]
-
-// If they have serials, those are A1, A2 and A3.
-fn save_three_boards(
-  client: TestClient,
-  has_serials: Bool = false,
-  model: Str = "wm-100",
-) -> List<Text> {
-  List.filled_by(three_boards.size, at => {
-    serial = "A{at + 1}"
-    save(client, "healthy", three_boards[at], if has_serials { serial } else { none }, model)
   })
 }
 
@@ -375,12 +286,6 @@ test "reads of one board don't pass for three, even if a later dump links them" 
     expect made.int_at("boards") == 1 and spans_at(made, "unjudged") == "0..1"
     expect file(ann, made.text_at("id")) == "K9".bytes
   })
-}
-
-// `naming` is an id that the message has to give.
-fn expect_conflict(reply: Reply, code: Str, naming: Str? = none) {
-  expect reply.status() == 409 and reply.text_at("error") == code
-  if naming is some(id) { expect reply.text_at("message").contains(id) }
 }
 
 test "a repair needs a damaged dump, and a healthy donor of its model and length" with scenarios {
@@ -456,11 +361,6 @@ test "an original stays evidence when a repair turns out the same as it" with sc
     _ = save(ann, "repaired", file(ann, healthy[0]))  // It's read back from the board.
     expect ann.get("/maps/wm-100/8").json_at("evidence") == json.encode(healthy)
   })
-}
-
-fn correct(client: TestClient, start: Int, end: Int, kind: Str, map: Str = "wm-100/8") -> Reply {
-  correction = json.object().put("start", start).put("end", end).put("kind", kind)
-  client.post("/maps/{map}/corrections", correction.finish())
 }
 
 test "a correction wins over the evidence, until it's removed" with scenarios {
@@ -557,14 +457,6 @@ test "a repair never misses a correction or a dump that was saved before it" wit
   })
 }
 
-fn withdraw(senior: TestClient, id: Str) {
-  expect senior.put("/dumps/{id}/withdrawal", `{}`).status() == 204
-}
-
-fn reinstate(senior: TestClient, id: Str) {
-  expect senior.delete("/dumps/{id}/withdrawal").status() == 204
-}
-
 test "a withdrawn dump is kept, but is neither evidence nor a donor" with scenarios {
   with_server(() => {
     (ann, sam) = (hire("ann"), hire("sam", "senior"))
@@ -649,11 +541,6 @@ test "each write's retry gets its first reply and saves nothing, whatever came b
     expect again.status() == first.status() and again.body == first.body
     expect pages.map(page => owner.get(page).body) == shown
   })
-}
-
-fn expect_still_evidence(reply: Reply, id: Str) {
-  expect_conflict(reply, "still_evidence", naming: id)
-  expect reply.text_at("message").contains("a senior can withdraw it")
 }
 
 test "a dump isn't repaired until its healthy copies are withdrawn" with scenarios {
@@ -827,43 +714,7 @@ test "each name in a query is taken, or the first that isn't is refused" with sc
   })
 }
 
-fn declare(
-  client: TestClient,
-  method: Str,
-  start: Int,
-  end: Int,
-  at: Int,
-  order: Str? = none,
-  map: Str = "wm-100/10",
-  allow_failing: Bool? = none,
-) -> Reply {
-  var body = json.object().put("method", method).put("start", start).put("end", end).put("at", at)
-  if order is some(given) { body = body.put("order", given) }
-  if allow_failing is some(given) { body = body.put("allow_failing", given) }
-  client.post("/maps/{map}/checksums", body.finish())
-}
-
-fn from_hex(hex: Str) -> List<u8> {
-  codec.from_hex(hex.replace(" ", "")) else panic("a test's dump is in hex")
-}
-
 fn json_list(replies: [Reply]) -> Text { "[{replies.map(reply => reply.body).join(",")}]" }
-
-// Uploads a dump of 22 bytes that has a checksum by each method, and declares them.
-fn declare_each_method(client: TestClient, model: Str) -> List<Reply> {
-  bytes = concat(["123456789", from_hex("dd 23 31 01 dd 29 b1 37 4b cb f4 39 26")])
-  _ = upload(client, "model={model}&condition=healthy", bytes)
-  map = "{model}/22"
-  [
-    declare(client, "sum8", 0, 9, at: 9, map: map),
-    declare(client, "neg8", 0, 9, at: 10, map: map),
-    declare(client, "xor8", 0, 9, at: 11, map: map),
-    declare(client, "sum16", 0, 9, at: 12, map: map),
-    declare(client, "crc16_ccitt", 0, 9, at: 14, map: map),
-    declare(client, "crc16_modbus", 0, 9, at: 16, order: "little", map: map),
-    declare(client, "crc32", 0, 9, at: 18, map: map),
-  ]
-}
 
 test "a senior declares a checksum by each method, and can take one back" with scenarios {
   with_server(() => {
@@ -911,17 +762,6 @@ test "a checksum that doesn't fit is refused, before its map is looked for" with
   })
 }
 
-// In each, offset 3 has the sum8 of 0..3, and 7..9 has the little-endian sum16 of 4..7.
-const summed_boards: List<List<u8>> = [
-  "10 20 30 60 05 01 11 17 00 7e",
-  "10 20 30 60 06 01 22 29 00 7e",
-  "10 20 30 60 07 01 33 3b 00 7e",
-].map(hex => from_hex(hex))
-
-fn declare_first(client: TestClient, allow_failing: Bool? = none) -> Reply {
-  declare(client, "sum8", 0, 3, at: 3, allow_failing: allow_failing)
-}
-
 test "a map has at most 32 checksums, even if two come at once" with scenarios {
   with_server(() => {
     owner = log_in("owner")
@@ -934,15 +774,6 @@ test "a map has at most 32 checksums, even if two come at once" with scenarios {
     expect declare_first(owner).status() == 404
   })
 }
-
-fn declare_second(client: TestClient) -> Reply {
-  declare(client, "sum16", 4, 7, at: 7, order: "little")
-}
-
-const blank = from_hex("ff ff ff ff ff ff ff ff ff ff")
-
-// It fails the first checksum, and passes the second.
-const half_sound = from_hex("10 ff ff 60 09 02 f8 03 01 00")
 
 fn expect_evidence(client: TestClient, passing: [Text], failing: [Text]) {
   map = client.get("/maps/wm-100/10")
@@ -967,31 +798,6 @@ test "a blank read stops shaping a map once most of the evidence passes a checks
     expect after.int_at("boards") == 3 and spans_at(after, "unit") == "4..5 6..8"
     expect owner.get("/dumps/{bad}").json_at("withdrawal") == "null"
   })
-}
-
-// The three boards, a blank read that's labeled healthy, both checksums, and `half_sound`.
-data SummedShop { healthy: List<Text>, blank: Text, first: Text, second: Text, damaged: Text }
-
-fn SummedShop.new(senior: TestClient) -> SummedShop {
-  SummedShop {
-    healthy: summed_boards.map(bytes => save(senior, "healthy", bytes)),
-    blank: save(senior, "healthy", blank),
-    first: declare_first(senior, allow_failing: true).text_at("id"),
-    second: declare_second(senior).text_at("id"),
-    damaged: save(senior, "damaged", half_sound),
-  }
-}
-
-fn expect_repair(client: TestClient, made: Reply, hex: Str, unjudged: Str, changed: Str) {
-  expect made.status() == 201 and file(client, made.text_at("id")) == from_hex(hex)
-  expect spans_at(made, "unjudged") == unjudged and spans_at(made, "changed") == changed
-}
-
-data ShownReading is Json { id: Text, stored: Int, computed: Int, passes: Bool }
-
-fn readings_in(report: Reply) -> List<(Text, Int, Int, Bool)> {
-  readings = json.decode<List<ShownReading>>(report.json_at("checksums"))
-  readings.map(it => (it.id, it.stored, it.computed, it.passes))
 }
 
 fn expect_half_sound_repair(client: TestClient, shop: SummedShop) {
@@ -1174,15 +980,6 @@ test "a repair never misses a checksum that was saved before it" with scenarios 
   })
 }
 
-fn relabel(client: TestClient, id: Str, labels: Str) -> Reply {
-  client.post("/dumps/{id}/relabel", labels)
-}
-
-// Writes a dump's labels as `WM-9 healthy "A1"`.
-fn labels_in(shown: Reply) -> Text {
-  "{shown.text_at("model")} {shown.text_at("condition")} {shown.json_at("serial")}"
-}
-
 // Has sam relabel a dump, checks what holds of every relabeling, and returns the new dump's id.
 fn expect_relabeled(sam: TestClient, id: Str, labels: Str, expected: Str) -> Text {
   before = sam.get("/dumps/{id}")
@@ -1204,10 +1001,6 @@ fn expect_relabeled(sam: TestClient, id: Str, labels: Str, expected: Str) -> Tex
   }
 
   new_id
-}
-
-fn expect_boards(map: Reply, evidence: [Text], boards: Int) {
-  expect map.json_at("evidence") == json.encode(evidence) and map.int_at("boards") == boards
 }
 
 test "a senior mends a model, a serial or a condition, and the maps follow" with scenarios {
@@ -1437,11 +1230,6 @@ test "a repair never misses a relabeling that was saved before it" with scenario
   })
 }
 
-fn expect_drops_evidence(reply: Reply, count: Int, newest: Str) {
-  expect_conflict(reply, "drops_evidence", naming: newest)
-  expect reply.text_at("message").words().has("{count}")
-}
-
 test "a checksum that some of the evidence fails is declared only on request" with scenarios {
   with_server(() => {
     (sam, map) = (hire("sam", "senior"), "M/4")
@@ -1505,15 +1293,6 @@ test "a declaration doesn't drop a dump that came while it was worked out" with 
       expect_drops_evidence(declared, count: 1, newest: seen.text_at("evidence.3"))
     }
   })
-}
-
-// Saves three healthy boards of WM-9 and three of WM-90, and returns WM-9's.
-fn save_two_models(client: TestClient) -> List<Text> {
-  for (serial, text) in [("B1", "XY00ZZx."), ("B2", "XY11ZZx."), ("B3", "XY22ZZy.")] {
-    _ = save(client, "healthy", text, serial, model: "WM-90")
-  }
-
-  save_three_boards(client, has_serials: true, model: "WM-9")
 }
 
 test "a relabeled dump is repaired only under its new id, and its saved repair stays"
