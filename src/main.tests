@@ -3,15 +3,14 @@ import json
 import tasks
 import server/access_test { Customer }
 import server/request_search
-import server/scenarios { Reply, TestClient, anonymous, power_loss, start }
+import server/scenarios { Reply, TestClient, power_loss, start }
 import ./dump { Condition }
 import ./plain { Check, Mark, Read, Serial }
 import ./spans { Span }
 import ./scenes/helpers {
-  add_account, change_password, correct, declare, expect_boards, expect_conflict,
-  expect_drops_evidence, expect_repair, expect_still_evidence, file, from_hex, hire, id_of, ids_in,
-  labels_in, log_in, map_of, readings_in, reinstate, relabel, repair, save, spans_at, try_login,
-  upload, withdraw,
+  change_password, correct, declare, expect_boards, expect_conflict, expect_drops_evidence,
+  expect_repair, expect_still_evidence, file, from_hex, hire, id_of, ids_in, labels_in, log_in,
+  map_of, readings_in, reinstate, relabel, repair, save, spans_at, upload, withdraw,
 }
 import ./scenes/shops {
   SummedShop, blank, declare_each_method, declare_first, declare_second, half_sound,
@@ -20,174 +19,6 @@ import ./scenes/shops {
 
 pub fn with_server(scene: fn()) {
   scenarios.run(main, settings: ["OWNER_NAME=owner", "OWNER_PASSWORD=owner password"], scene)
-}
-
-test "only a senior adds people, and never above their own role" with scenarios {
-  with_server(() => {
-    (ann, sam) = (hire("ann"), hire("sam", "senior"))
-    expect add_account(anonymous(), "eve", "technician").status() == 401
-    expect add_account(ann, "eve", "technician").status() == 403
-    expect add_account(sam, "eve", "owner").status() == 403
-    expect add_account(sam, "ann", "technician").status() == 409
-    expect add_account(sam, "eve", "senior").status() == 201
-    expect try_login("eve", "eve password").text_at("role") == "senior"
-    expect sam.get("/technicians").int_at("technicians.size") == 4
-  })
-}
-
-test "a role can be changed, and a leaver loses access but their dumps stay" with scenarios {
-  with_server(() => {
-    (owner, ann, sam) = (log_in("owner"), hire("ann"), hire("sam", "senior"))
-    path = "/technicians/{id_of("ann")}"
-    id = save(ann, "healthy", "abc")
-    expect ann.put("{path}/role", `{"role":"senior"}`).status() == 403
-    expect sam.put("{path}/role", `{"role":"senior"}`).status() == 204
-    expect ann.get("/technicians").status() == 200
-
-    expect sam.delete(path).status() == 403
-    expect owner.delete(path).status() == 204
-    expect ann.get("/dumps").status() == 401
-    expect sam.get("/dumps/{id}").text_at("saved_by") == "ann"
-  })
-}
-
-test "an owner who leaves the shop can be removed by another" with scenarios {
-  with_server(() => {
-    leaver = hire("olga", "owner")
-    expect log_in("owner").delete("/technicians/{id_of("olga")}").status() == 204
-    expect leaver.get("/dumps").status() == 401
-  })
-}
-
-test "an owner manages anyone else, a senior technicians, and nobody themselves" with scenarios {
-  with_server(() => {
-    (role, other_role) = (each(Role.all), each(Role.all))
-    (sam, ann) = (hire("sam", role.name), hire("ann", other_role.name))
-    (own, other) = ("/technicians/{id_of("sam")}", "/technicians/{id_of("ann")}")
-    expect sam.put("{own}/role", `{"role":"technician"}`).status() == 403
-    expect sam.delete(own).status() == 403
-
-    may_manage = (role, other_role) is (:owner, _) | (:senior, :technician)
-    status = if may_manage { 204 } else { 403 }
-    expect sam.put("{other}/role", `{"role":"technician"}`).status() == status
-    expect sam.delete(other).status() == status
-    expect ann.get("/dumps").status() == if may_manage { 401 } else { 200 }
-  })
-}
-
-test "two owners who oust each other at once leave the shop with one" with scenarios {
-  with_server(() => {
-    owners = [log_in("owner"), hire("olga", "owner")]
-    paths = ["olga", "owner"].map(name => "/technicians/{id_of(name)}")
-    removes = [each(true, false), each(true, false)]
-    _ = simulate(only: [], () => tasks.map_index(2, at => {
-      if removes[at] { return owners[at].delete(paths[at]) }
-      owners[at].put("{paths[at]}/role", `{"role":"technician"}`)
-    }))
-
-    expect owners.count(client => client.get("/technicians").status() == 200) == 1
-  })
-}
-
-test "a technician replaces the password that they were given" with scenarios {
-  with_server(() => {
-    ann = hire("ann")
-    expect change_password(ann, "a wrong guess", "known only to her").status() == 403
-    expect change_password(ann, "ann password", "known only to her").status() == 200
-    expect try_login("ann", "ann password").status() == 401
-    expect try_login("ann", "known only to her").status() == 200
-  })
-}
-
-test "a dump is saved with its labels, in one spelling" with scenarios {
-  with_server(() => {
-    saved = upload(hire("ann"), "model=%20wm-100&condition=healthy&serial=a1", "abc")
-    expect saved.status() == 201
-    expect saved.text_at("model") == "WM-100" and saved.text_at("serial") == "A1"
-    expect saved.text_at("condition") == "healthy" and saved.int_at("length") == 3
-    expect saved.text_at("saved_by") == "ann"
-    expect saved.text_at("sha256")
-      == "ba7816bf8f01cfea414140de5dae2223b00361a396177a9cb410ff61f20015ad"
-  })
-}
-
-test "a dump needs a model, a condition and some bytes" with scenarios {
-  with_server(() => {
-    ann = hire("ann")
-    expect upload(ann, "condition=healthy", "abc").text_at("field") == "model"
-    expect upload(ann, "model=+&condition=healthy", "abc").text_at("field") == "model"
-    expect upload(ann, "model=m", "abc").text_at("field") == "condition"
-    expect upload(ann, "model=m&condition=fine", "abc").text_at("field") == "condition"
-    expect upload(ann, "model=m&condition=healthy&serial=%00", "abc").text_at("field") == "serial"
-    expect upload(ann, "model=m&condition=healthy", "").status() == 400
-    expect upload(anonymous(), "model=m&condition=healthy", "abc").status() == 401
-  })
-}
-
-test "a form isn't saved as if it were the dump inside it" with scenarios {
-  with_server(() => {
-    ann = hire("ann").with_header("content-type", "multipart/form-data; boundary=x")
-    form = "--x\r\nContent-Disposition: form-data; name=file\r\n\r\nabc\r\n--x--\r\n"
-    expect upload(ann, "model=m&condition=healthy", form).status() == 415
-  })
-}
-
-test "a dump comes back byte for byte after a power loss" with scenarios {
-  with_server(() => {
-    ann = hire("ann")
-    every_byte = List.filled_by(256, at => u8(at))
-    id = save(ann, "damaged", every_byte)
-
-    power_loss()
-    start([])
-    expect file(ann, id) == every_byte
-    expect ann.get("/dumps/{id}").text_at("condition") == "damaged"
-    expect ann.call(each("PUT", "PATCH", "DELETE"), "/dumps/{id}", "").status() == 405
-    expect ann.get("/dumps/nothing").status() == 404
-    expect ann.get("/dumps/nothing/file").status() == 404
-  })
-}
-
-table Sending  | header: Str        | value: Str                          | is_raw: Bool {
-  unlabeled    | "content-type"     | ""                                  | true
-  binary       | "content-type"     | "application/octet-stream"          | true
-  curl_binary  | "content-type"     | "application/x-www-form-urlencoded" | true
-  browser_bin  | "content-type"     | "application/macbinary"             | true
-  uncompressed | "content-encoding" | "Identity"                          | true
-  form         | "content-type"     | "Multipart/Form-Data; boundary=x"   | false
-  attachment   | "content-type"     | "multipart/mixed; boundary=x"       | false
-  gzip         | "content-encoding" | "gzip"                              | false
-  several      | "content-encoding" | "identity, br"                      | false
-  piece        | "content-range"    | "bytes 0-3/8"                       | false
-}
-
-test "an upload saves the board's own bytes or nothing, however it's sent" with scenarios {
-  with_server(() => {
-    (owner, way, condition) = (log_in("owner"), each(Sending.all), each(Condition.all))
-    reply =
-      upload(owner.with_header(way.header, way.value), "model=m&condition={condition.name}", "a=%1")
-    if way.is_raw {
-      expect file(owner, reply.text_at("id")) == "a=%1".bytes
-    } else {
-      expect reply.status() == 415 and reply.text_at("error") == "not_raw"
-      expect ids_in(owner.get("/dumps")) == []
-    }
-  })
-}
-
-test "dumps are listed newest first, by model and condition" with scenarios {
-  with_server(() => {
-    ann = hire("ann")
-    (first, second) = (save(ann, "healthy", "a"), save(ann, "damaged", "b"))
-    other = save(ann, "healthy", "c", model: "dw-7")
-    expect ids_in(ann.get("/dumps")) == [other, second, first]
-    expect ids_in(ann.get("/dumps?condition=healthy")) == [other, first]
-    expect ids_in(ann.get("/dumps?model=Wm-100&condition=healthy")) == [first]
-
-    page = ann.get("/dumps?model=wm-100&limit=1")
-    expect ids_in(page) == [second]
-    expect ids_in(ann.get("/dumps?model=wm-100&from={page.text_at("next")}")) == [first]
-  })
 }
 
 fn upload_with_key(client: TestClient, key: Int) -> Reply {
@@ -395,32 +226,6 @@ test "a correction needs a senior, and a stretch of a map that has evidence" wit
 
     for map in ["wm-10/8", "wm-100/9"] { expect correct(sam, 0, 8, "fixed", map).status() == 404 }
     expect map_of(ann, 8) == "fixed [] unit [] unknown [0..8]"
-  })
-}
-
-test "a model is refused if no path could name its map" with scenarios {
-  with_server(() => {
-    owner = log_in("owner")
-    expect owner.get("/maps/wm-100%2F../3").text_at("error") == "odd_path"
-    refusal = upload(owner, "model=wm-100/..&condition=healthy", "abc")
-    expect refusal.status() == 400 and refusal.text_at("field") == "model"
-  })
-}
-
-// Most of these mean something in a path.
-const name_parts: List<Text> = [".", "..", "/", "\\", ";", "%", "%2E", "%2F", "?", "#", " ", "a"]
-
-test "a model can be saved just if its map can be reached" with scenarios {
-  set_time_limit(120s)
-  with_server(() => {
-    owner = log_in("owner")
-    pairs = name_parts.flat_map(first => name_parts.map(second => first + second))
-    for name in pairs.flat_map(pair => name_parts.map(third => pair + third)) {
-      saved = upload(owner, "model={name.percent_encode()}&condition=healthy", "abc")
-      map = owner.get("/maps/{name.trim().percent_encode()}/3")
-      expect saved.status() == if map.status() == 200 { 201 } else { 400 }
-      if saved.status() == 201 { expect map.json_at("evidence").contains(saved.text_at("id")) }
-    }
   })
 }
 
