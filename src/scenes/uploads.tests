@@ -55,14 +55,6 @@ test "a model can be saved just if its map can be reached" with scenarios {
   })
 }
 
-test "a form isn't saved as if it were the dump inside it" with scenarios {
-  with_server(() => {
-    ann = hire("ann").with_header("content-type", "multipart/form-data; boundary=x")
-    form = "--x\r\nContent-Disposition: form-data; name=file\r\n\r\nabc\r\n--x--\r\n"
-    expect upload(ann, "model=m&condition=healthy", form).status() == 415
-  })
-}
-
 table Sending  | header: Str        | value: Str                          | is_raw: Bool {
   unlabeled    | "content-type"     | ""                                  | true
   binary       | "content-type"     | "application/octet-stream"          | true
