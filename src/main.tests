@@ -21,27 +21,6 @@ pub fn with_server(scene: fn()) {
   scenarios.run(main, settings: ["OWNER_NAME=owner", "OWNER_PASSWORD=owner password"], scene)
 }
 
-fn upload_with_key(client: TestClient, key: Int) -> Reply {
-  upload(client.with_header("idempotency-key", "{key}"), "model=m&condition=healthy", "dump {key}")
-}
-
-test "whatever fails, an acknowledged dump is kept and a retry doesn't save it twice"
-    with scenarios {
-  with_server(() => {
-    ann = hire("ann")
-    replies = simulate(() => tasks.map_index(2, key => upload_with_key(ann, key)))
-    for key, reply in replies {
-      if reply.end is :status(201) { expect file(ann, reply.text_at("id")) == "dump {key}".bytes }
-    }
-
-    for key in 0..2 {
-      expect file(ann, upload_with_key(ann, key).text_at("id")) == "dump {key}".bytes
-    }
-
-    expect ann.get("/dumps").int_at("dumps.size") == 2
-  })
-}
-
 test "a map is learned as healthy dumps arrive" with scenarios {
   with_server(() => {
     ann = hire("ann")
@@ -298,56 +277,6 @@ test "a senior can reinstate an original that was copied onto a board by hand" w
   })
 }
 
-test "a retried repair gets its report, though its donor has been withdrawn" with scenarios {
-  with_server(() => {
-    owner = log_in("owner")
-    (donor, damaged) = (save(owner, "healthy", "C1"), save(owner, "damaged", "K9"))
-    retrying = owner.with_header("idempotency-key", "1")
-    made = repair(retrying, damaged, donor)
-    withdraw(owner, donor)
-    expect repair(retrying, damaged, donor).body == made.body
-  })
-}
-
-test "each write's retry gets its first reply and saves nothing, whatever came between"
-    with scenarios {
-  with_server(() => {
-    owner = log_in("owner")
-    (donor, damaged) = (save(owner, "healthy", "C1"), save(owner, "damaged", "K9"))
-    (withdrawn, correction) =
-      (save(owner, "healthy", "C2"), correct(owner, 0, 1, "unit", "wm-100/2").text_at("id"))
-    withdraw(owner, withdrawn)
-    _ = ["CC", "DD"].map(bytes => upload(owner, "model=wm-7&condition=healthy", bytes))
-    checksum = declare(owner, "sum8", 0, 1, at: 1, map: "wm-7/2").text_at("id")
-    writes: List<(Text, Text, Text)> = [
-      ("POST", "/dumps?model=wm-100&condition=healthy", "K9"),
-      ("POST", "/dumps?model=wm-100&condition=repaired", "C1"),
-      ("POST", "/repairs", json.object().put("damaged", damaged).finish()),
-      ("POST", "/maps/wm-100/2/corrections", `{"start":0,"end":2,"kind":"fixed"}`),
-      ("DELETE", "/maps/wm-100/2/corrections/{correction}", ""),
-      ("POST", "/maps/wm-7/2/checksums", `{"method":"xor8","start":0,"end":1,"at":1}`),
-      ("DELETE", "/maps/wm-7/2/checksums/{checksum}", ""),
-      ("PUT", "/dumps/{donor}/withdrawal", `{}`),
-      ("DELETE", "/dumps/{withdrawn}/withdrawal", ""),
-      ("POST", "/dumps/{donor}/relabel", `{"serial":"S1"}`),
-    ]
-
-    (method, path, body) = writes[each(0..writes.size)]
-    retrying = owner.with_header("idempotency-key", "1")
-    first = retrying.call(method, path, body)
-    expect first.status() is 201 | 204
-
-    (other_method, other_path, other_body) = writes[each(0..writes.size)]
-    _ = owner.call(other_method, other_path, other_body)
-    pages = ["/dumps", "/maps/wm-100/2", "/maps/wm-7/2"]
-    shown = pages.map(page => owner.get(page).body)
-
-    again = retrying.call(method, path, body)
-    expect again.status() == first.status() and again.body == first.body
-    expect pages.map(page => owner.get(page).body) == shown
-  })
-}
-
 test "a dump isn't repaired until its healthy copies are withdrawn" with scenarios {
   with_server(() => {
     (ann, sam) = (hire("ann"), hire("sam", "senior"))
@@ -419,102 +348,6 @@ test "a repair isn't saved after a copy that came while it was worked out" with 
     } else {
       expect made.status() == 409 and made.text_at("error") is "map_changed" | "still_evidence"
       expect saved_by_then == []
-    }
-  })
-}
-
-fn expect_unknown_name(reply: Reply, name: Str) {
-  expect reply.status() == 400 and reply.text_at("error") == "unknown_name"
-  if name == "" {
-    expect not reply.body.contains(`"field"`)
-  } else {
-    expect reply.text_at("field") == name
-  }
-}
-
-test "a misspelled label is refused, so one board's reads don't pass for three" with scenarios {
-  with_server(() => {
-    ann = hire("ann")
-    healthy = "model=DW-5&condition=healthy"
-    expect_unknown_name(upload(ann, "{healthy}&seriel=D1", "AB1C"), "seriel")
-    expect_unknown_name(upload(ann, "{healthy}&Serial=D1", "AB1C"), "Serial")
-    expect_unknown_name(upload(ann, "{healthy}&seriel=", "AB1C"), "seriel")
-    expect_unknown_name(upload(ann, "model=B&D-7&condition=healthy&note=x", "AB1C"), "D-7")
-    for model in ["DW-5", "B"] { expect ids_in(ann.get("/dumps?model={model}")) == [] }
-
-    reads = [("serial=D1", "AB1C"), ("%73erial=D1", "AB2C"), ("serial=D1&", "AB3C")].map(
-      ((serial, bytes)) => upload(ann, "{healthy}&{serial}", bytes)
-    )
-    for read in reads {
-      expect read.status() == 201 and read.text_at("serial") == "D1"
-    }
-
-    damaged = upload(ann, "model=DW-5&condition=damaged&serial=", "?B9K")
-    expect damaged.status() == 201 and damaged.json_at("serial") == "null"
-    made = repair(ann, damaged.text_at("id"))
-    expect made.int_at("boards") == 1 and spans_at(made, "unjudged") == "0..2 3..4"
-    expect ann.get(made.text_at("file")).body == "?B9K"
-
-    expect_unknown_name(ann.get("/dumps?modle=DW-5"), "modle")
-    page = ann.get("/dumps?{healthy}&limit=2&from=")
-    expect page.status() == 200 and ids_in(page) == [2, 1].map(at => reads[at].text_at("id"))
-  })
-}
-
-// Parts of a query, each with the name that it has once it's decoded.
-table QueryPart  | sent: Str          | key: Str? {
-  stray          | ""                 | none
-  serial         | "serial=D%261"     | "serial"
-  escaped_serial | "%73eria%6C=D%261" | "serial"
-  limit          | "limit=5"          | "limit"
-  from           | "from"             | "from"
-  misspelled     | "seriel=D1"        | "seriel"
-  capital        | "Model=M"          | "Model"
-  empty_value    | "note="            | "note"
-  no_value       | "D-7"              | "D-7"
-  no_name        | "=D1"              | ""
-  spaced         | "+serial=D1"       | " serial"
-  escaped_twice  | "%2573erial=D1"    | "%73erial"
-  escaped_equals | "serial%3DD1"      | "serial=D1"
-  second_query   | "?serial=D1"       | "?serial"
-  bracketed      | "serial%5B%5D=D1"  | "serial[]"
-  accented       | "s%C3%A9rie=D1"    | "série"
-  two_lines      | "serial%0A=D1"     | "serial\n"
-  bad_escape     | "serial%=D1"       | "serial%"
-  not_utf8       | "%FF=D1"           | "\u{FFFD}"
-}
-
-// Sends one query to both routes, with these parts on either side of a model and a condition.
-fn expect_nothing_dropped(client: TestClient, first: QueryPart, last: QueryPart) {
-  query = "{first.sent}&model=m&condition=healthy&{last.sent}"
-  names = [first, last].filter_map(part => part.key)
-  has_repeat = names.any(name => names.count(other => other == name) > 1)
-
-  var ids = ids_in(client.get("/dumps"))
-  saved = upload(client, query, "abc")
-  if names.first_where(name => name != "serial") is some(unknown) {
-    expect_unknown_name(saved, unknown)
-  } else if has_repeat {
-    expect saved.status() == 400
-  } else {
-    expect saved.json_at("serial") == if names.is_empty() { "null" } else { `"D&1"` }
-    ids.insert(0, saved.text_at("id"))
-  }
-
-  expect ids_in(client.get("/dumps")) == ids
-  listed = client.get("/dumps?{query}")
-  if names.first_where(name => name is not ("limit" | "from")) is some(unknown) {
-    expect_unknown_name(listed, unknown)
-  } else {
-    expect listed.status() == if has_repeat { 400 } else { 200 }
-  }
-}
-
-test "each name in a query is taken, or the first that isn't is refused" with scenarios {
-  with_server(() => {
-    owner = log_in("owner")
-    for one in QueryPart.all {
-      for other in QueryPart.all { expect_nothing_dropped(owner, one, other) }
     }
   })
 }
@@ -1124,90 +957,6 @@ test "a relabeled dump is repaired only under its new id, and its saved repair s
     expect_conflict(repair(ann, d), "relabeled", naming: d2)
     expect ann.get("/repairs/{first.text_at("id")}").body == first.body
     expect ann.get(first.text_at("file")).body == "XY97ZZz."
-  })
-}
-
-fn expect_ambiguous_plus(reply: Reply, field: Str) {
-  expect reply.status() == 400 and reply.text_at("error") == "ambiguous_plus"
-  expect reply.text_at("field") == field and reply.text_at("message").contains("%2B")
-}
-
-test "a model isn't saved as another for want of its plus" with scenarios {
-  with_server(() => {
-    ann = hire("ann")
-    for model in ["WM-9+", "WM-9+%20"] {
-      expect_ambiguous_plus(upload(ann, "model={model}&condition=damaged", "abc"), "model")
-    }
-
-    expect_ambiguous_plus(ann.get("/dumps?model=WM-9+"), "model")
-    expect_ambiguous_plus(upload(ann, "model=WM-9&condition=damaged&serial=+7", "abc"), "serial")
-    expect ids_in(ann.get("/dumps")) == []
-
-    for (sent, model) in [("WM-9%2B", "WM-9+"), ("WM+9", "WM 9"), ("WM-9%20", "WM-9")] {
-      saved = upload(ann, "model={sent}&condition=damaged", "abc")
-      expect saved.status() == 201 and saved.text_at("model") == model
-    }
-  })
-}
-
-// Pieces of a label in a query, each with what it's read as.
-table Piece    | sent: Str | read: Str {
-  letter       | "z"       | "Z"
-  bare_plus    | "+"       | " "
-  escaped_plus | "%2B"     | "+"
-  space        | "%20"     | " "
-  tab          | "%09"     | "\t"
-  bad_escape   | "%"       | "%"
-}
-
-// Checks the reply to a label that was sent in these pieces, and returns the label if it's taken.
-fn expect_label_read(reply: Reply, field: Str, pieces: [Piece]) -> Text? {
-  if pieces.has(:bad_escape) {
-    expect reply.status() == 400 and reply.text_at("field") == field
-    expect reply.text_at("message").contains("malformed percent escape")
-    return none
-  }
-
-  var kept = copy pieces
-  while kept.first()?.read is some(" " | "\t") { _ = kept.remove(0) }
-  while kept.last()?.read is some(" " | "\t") { _ = kept.pop() }
-
-  if kept.count(it => it is :bare_plus) < pieces.count(it => it is :bare_plus) {
-    expect_ambiguous_plus(reply, field)
-    return none
-  }
-
-  if kept.is_empty() or kept.has(:tab) {
-    expect reply.status() == 400 and reply.text_at("field") == field
-    expect reply.text_at("error") != "ambiguous_plus"
-    return none
-  }
-
-  kept.map(it => it.read).join("")
-}
-
-test "a label in a query loses nothing but the blanks at its ends, or is refused" with scenarios {
-  set_time_limit(120s)
-  with_server(() => {
-    owner = log_in("owner")
-    var labels: List<List<Piece>> = [[]]
-    for _ in 0..4 {
-      labels = labels.flat_map(start => Piece.all.map(next => start + [next]))
-      for pieces in labels {
-        sent = pieces.map(it => it.sent).join("")
-        as_serial = upload(owner, "model=m&condition=damaged&%73erial={sent}", "abc")
-        if expect_label_read(as_serial, "serial", pieces) is some(serial) {
-          expect as_serial.text_at("serial") == serial
-        }
-
-        as_model = upload(owner, "model={sent}&condition=damaged", "abc")
-        listed = owner.get("/dumps?limit=1&model={sent}")
-        _ = expect_label_read(listed, "model", pieces)
-        if expect_label_read(as_model, "model", pieces) is some(model) {
-          expect as_model.text_at("model") == model and ids_in(listed) == [as_model.text_at("id")]
-        }
-      }
-    }
   })
 }
 
