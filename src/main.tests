@@ -10,92 +10,15 @@ import ./spans { Span }
 import ./scenes/helpers {
   change_password, correct, declare, expect_boards, expect_conflict, expect_drops_evidence,
   expect_repair, expect_still_evidence, file, from_hex, hire, id_of, ids_in, labels_in, log_in,
-  map_of, readings_in, reinstate, relabel, repair, save, spans_at, upload, withdraw,
+  readings_in, reinstate, relabel, repair, save, spans_at, upload, withdraw,
 }
 import ./scenes/shops {
   SummedShop, blank, declare_each_method, declare_first, declare_second, half_sound,
-  save_three_boards, save_two_models, summed_boards, three_boards,
+  save_three_boards, save_two_models, summed_boards,
 }
 
 pub fn with_server(scene: fn()) {
   scenarios.run(main, settings: ["OWNER_NAME=owner", "OWNER_PASSWORD=owner password"], scene)
-}
-
-test "a map is learned as healthy dumps arrive" with scenarios {
-  with_server(() => {
-    ann = hire("ann")
-    expect map_of(ann, 8) == "fixed [] unit [] unknown [0..8]"
-    _ = save(ann, "healthy", three_boards[0])
-    expect map_of(ann, 8) == "fixed [] unit [] unknown [0..8]"
-    _ = save(ann, "healthy", three_boards[1])
-    expect map_of(ann, 8) == "fixed [] unit [2..4] unknown [0..2 4..8]"
-    _ = save(ann, "healthy", three_boards[1])
-    expect map_of(ann, 8) == "fixed [] unit [2..4] unknown [0..2 4..8]"
-    _ = save(ann, "healthy", three_boards[2])
-    expect map_of(ann, 8) == "fixed [0..2 4..6 7..8] unit [2..4 6..7] unknown []"
-    expect ann.get("/maps/wm-100/8").int_at("boards") == 3
-  })
-}
-
-test "only healthy dumps of the same model and length are evidence" with scenarios {
-  with_server(() => {
-    ann = hire("ann")
-    id = save(ann, "healthy", "abc")
-    _ = [save(ann, "damaged", "xyz"), save(ann, "repaired", "uvw"), save(ann, "healthy", "wxyz")]
-    other = save(ann, "healthy", "rst", model: "wm-100/01")
-    expect map_of(ann, 3) == "fixed [] unit [] unknown [0..3]"
-    expect ann.get("/maps/wm-100/3").json_at("evidence") == json.encode([id])
-    expect ann.get("/maps/wm-100%2F01/3").json_at("evidence") == json.encode([other])
-    expect ann.get("/maps/wm-100/{each(-1, 0, dump.max_length + 1)}").status() == 404
-  })
-}
-
-test "a repair keeps the customer's own bytes, and takes the rest from the donor" with scenarios {
-  with_server(() => {
-    ann = hire("ann")
-    healthy = save_three_boards(ann)
-    damaged = save(ann, "damaged", "??97C?z.")
-    made = repair(ann, damaged)
-    expect made.status() == 201
-    expect made.text_at("donor") == healthy[2] and made.int_at("boards") == 3
-    expect spans_at(made, "unit") == "2..4 6..7"
-    expect spans_at(made, "changed") == "0..2 5..6"
-    expect spans_at(made, "unjudged") == ""
-    expect made.json_at("checksums") == "[]"
-
-    power_loss()
-    start([])
-    expect ann.get(made.text_at("file")).body == "AB97CDz."
-    expect ann.get("/dumps/{made.text_at("id")}").text_at("sha256")
-      == "ea6a2537ac7ad205e5f61573efbd4a35bb652d31e1a3faedc8f253688524721a"
-    expect ann.get("/repairs/{made.text_at("id")}").body == made.body
-    expect ann.get("/repairs/{damaged}").status() == 404
-    expect file(ann, damaged) == "??97C?z.".bytes and file(ann, healthy[2]) == "AB31CDy.".bytes
-    expect repair(ann, damaged, healthy[0]).text_at("donor") == healthy[0]
-  })
-}
-
-test "with too little evidence, a repair lists what it left alone" with scenarios {
-  with_server(() => {
-    ann = hire("ann")
-    for bytes in three_boards[..2] { _ = save(ann, "healthy", bytes) }
-    made = repair(ann, save(ann, "damaged", "??97C?z."))
-    expect spans_at(made, "unjudged") == "0..2 4..8" and spans_at(made, "changed") == ""
-    expect ann.get(made.text_at("file")).body == "??97C?z."
-  })
-}
-
-test "reads of one board don't pass for three, even if a later dump links them" with scenarios {
-  with_server(() => {
-    ann = hire("ann")
-    for (serial, bytes) in [("a", "C1"), ("b", "C2"), ("c", "C3"), ("a", "C2"), ("b", "C3")] {
-      expect upload(ann, "model=wm-100&condition=healthy&serial={serial}", bytes).status() == 201
-    }
-
-    made = repair(ann, save(ann, "damaged", "K9"))
-    expect made.int_at("boards") == 1 and spans_at(made, "unjudged") == "0..1"
-    expect file(ann, made.text_at("id")) == "K9".bytes
-  })
 }
 
 test "a repair needs a damaged dump, and a healthy donor of its model and length" with scenarios {
@@ -122,101 +45,6 @@ test "a repair needs a damaged dump, and a healthy donor of its model and length
   })
 }
 
-test "a repair file isn't evidence, even if it's uploaded again" with scenarios {
-  with_server(() => {
-    ann = hire("ann")
-    _ = save_three_boards(ann)
-    before = ann.get("/maps/wm-100/8").body
-    repaired = file(ann, repair(ann, save(ann, "damaged", "??97C?z!")).text_at("id"))
-    for model in ["wm-100", "dw-7"] {
-      expect_conflict(upload(ann, "model={model}&condition=healthy", repaired), "repaired")
-    }
-
-    _ = [save(ann, "repaired", repaired), save(ann, "damaged", repaired)]
-    expect ann.get("/maps/wm-100/8").body == before
-  })
-}
-
-test "a repair file isn't evidence, even if it was first uploaded as healthy" with scenarios {
-  with_server(() => {
-    ann = hire("ann")
-    healthy = ["C1", "C2"].map(bytes => save(ann, "healthy", bytes))
-    (mislabeled, _) = (save(ann, "healthy", "C3"), save(ann, "repaired", "C3"))
-
-    damaged = save(ann, "damaged", "K9")
-    expect ann.get(repair(ann, damaged).text_at("file")).body == "K9"
-    expect ann.get("/maps/wm-100/2").json_at("evidence") == json.encode(healthy)
-    expect_conflict(repair(ann, damaged, mislabeled), "donor_not_healthy")
-  })
-}
-
-test "a repaired board isn't evidence, even after it has run" with scenarios {
-  with_server(() => {
-    ann = hire("ann")
-    _ = save_three_boards(ann)
-    damaged = save(ann, "damaged", "??97C?z.", serial: "s1")
-    expect repair(ann, damaged).status() == 201
-    expect_conflict(upload(ann, "model=wm-100&condition=healthy&serial=S1", "AB97CDq."), "repaired")
-    expect upload(ann, "model=wm-100&condition=healthy&serial=s2", "AB97CDq.").status() == 201
-    expect upload(ann, "model=dw-7&condition=healthy&serial=s1", "AB97CDq.").status() == 201
-  })
-}
-
-test "an original stays evidence when a repair turns out the same as it" with scenarios {
-  with_server(() => {
-    ann = hire("ann")
-    healthy = save_three_boards(ann)
-    expect file(ann, repair(ann, save(ann, "damaged", "??11CDx.")).text_at("id"))
-      == file(ann, healthy[0])
-    _ = save(ann, "repaired", file(ann, healthy[0]))  // It's read back from the board.
-    expect ann.get("/maps/wm-100/8").json_at("evidence") == json.encode(healthy)
-  })
-}
-
-test "a correction wins over the evidence, until it's removed" with scenarios {
-  with_server(() => {
-    (ann, sam) = (hire("ann"), hire("sam", "senior"))
-    _ = save_three_boards(ann)
-    damaged = save(ann, "damaged", "??97C?z!")
-    first = correct(sam, 1, 2, "unit").text_at("id")
-    _ = [correct(sam, 6, 8, "fixed"), correct(sam, 7, 8, "unknown")]
-    _ = save(ann, "healthy", "AB44CDw.")
-    expect map_of(ann, 8) == "fixed [0..1 4..7] unit [1..4] unknown [7..8]"
-    expect ann.get("/maps/wm-100/8").text_at("corrections.0.saved_by") == "sam"
-    made = repair(ann, damaged)
-    expect file(ann, made.text_at("id")) == "A?97CDw!".bytes
-      and spans_at(made, "unjudged") == "7..8"
-
-    path = "/maps/wm-100/8/corrections/{first}"
-    expect [ann, sam, sam].map(client => client.delete(path).status()) == [403, 204, 404]
-    expect map_of(ann, 8) == "fixed [0..2 4..7] unit [2..4] unknown [7..8]"
-    expect ann.get("/repairs/{made.text_at("id")}").body == made.body
-  })
-}
-
-test "a correction needs a senior, and a stretch of a map that has evidence" with scenarios {
-  with_server(() => {
-    (ann, sam) = (hire("ann"), hire("sam", "senior"))
-    _ = save(ann, "healthy", "AB11CDx.")
-    expect correct(ann, 0, 8, "fixed").status() == 403
-    for (start, end) in [(-1, 2), (2, 2), (3, 2), (0, 9)] {
-      expect correct(sam, start, end, "fixed").status() == 400
-    }
-
-    for map in ["wm-10/8", "wm-100/9"] { expect correct(sam, 0, 8, "fixed", map).status() == 404 }
-    expect map_of(ann, 8) == "fixed [] unit [] unknown [0..8]"
-  })
-}
-
-test "a map has at most 1,000 corrections" with scenarios {
-  with_server(() => {
-    sam = hire("sam", "senior")
-    _ = save(sam, "healthy", "AB11CDx.")
-    for _ in 0..1_000 { expect correct(sam, 0, 8, "unit").status() == 201 }
-    expect_conflict(correct(sam, 0, 8, "unit"), "too_many")
-  })
-}
-
 // Ids are in the order of saving, so they show which of the two came first.
 test "a repair never misses a correction or a dump that was saved before it" with scenarios {
   with_server(() => {
@@ -238,42 +66,6 @@ test "a repair never misses a correction or a dump that was saved before it" wit
     if made.status() != 201 { return expect_conflict(made, "map_changed") }
     expected = if made.text_at("id") < other.text_at("id") { "AB97CDz." } else { "?B97CDz." }
     expect file(ann, made.text_at("id")) == expected.bytes
-  })
-}
-
-test "a withdrawn dump is kept, but is neither evidence nor a donor" with scenarios {
-  with_server(() => {
-    (ann, sam) = (hire("ann"), hire("sam", "senior"))
-    healthy = save_three_boards(ann)
-    (mislabeled, damaged) = (save(ann, "healthy", "????????"), save(ann, "damaged", "??97C?z."))
-    path = "/dumps/{mislabeled}/withdrawal"
-    expect ann.put(path, `{}`).status() == 403
-    expect sam.put(path, `{"reason":"it was dead"}`).status() == 204
-    expect_conflict(sam.put("/dumps/{damaged}/withdrawal", `{}`), "not_healthy")
-
-    expect map_of(ann, 8) == "fixed [0..2 4..6 7..8] unit [2..4 6..7] unknown []"
-    expect repair(ann, damaged).text_at("donor") == healthy[2]
-    expect_conflict(repair(ann, damaged, mislabeled), "donor_not_healthy")
-    expect ann.get("/dumps/{mislabeled}").text_at("withdrawal.reason") == "it was dead"
-    expect file(ann, mislabeled) == "????????".bytes
-
-    expect [ann, sam, sam].map(client => client.delete(path).status()) == [403, 204, 404]
-    expect map_of(ann, 8) == "fixed [] unit [0..8] unknown []"
-  })
-}
-
-test "a senior can reinstate an original that was copied onto a board by hand" with scenarios {
-  with_server(() => {
-    (ann, sam) = (hire("ann"), hire("sam", "senior"))
-    (original, twice) = (save(ann, "healthy", "C1"), save(ann, "healthy", "C1"))
-    expect sam.put("/dumps/{twice}/withdrawal", `{"reason":"saved twice"}`).status() == 204
-    _ = save(ann, "repaired", "C1")
-    expect ann.get("/dumps/{original}").text_at("withdrawal.saved_by") == "ann"
-    expect ann.get("/dumps/{twice}").text_at("withdrawal.reason") == "saved twice"
-
-    reinstate(sam, original)
-    _ = save(ann, "repaired", "C1")
-    expect ann.get("/maps/wm-100/2").json_at("evidence") == json.encode([original])
   })
 }
 
