@@ -34,6 +34,23 @@ test "a role can be changed, and a leaver loses access but their dumps stay" wit
   })
 }
 
+test "a logout ends one token, and a removal ends all, even if the name is used again"
+    with scenarios {
+  with_server(() => {
+    (first, second) = (hire("tom"), log_in("tom"))
+    (old_id, old_dump) = (id_of("tom"), save(first, "damaged", "abc"))
+    expect first.post("/logout", "").status() == 204
+    expect first.get("/dumps").status() == 401 and second.get("/dumps").status() == 200
+
+    expect log_in("owner").delete("/technicians/{old_id}").status() == 204
+    namesake = hire("tom")
+    expect id_of("tom") != old_id and second.get("/dumps").status() == 401
+    for id in [old_dump, save(namesake, "damaged", "abd")] {
+      expect namesake.get("/dumps/{id}").text_at("saved_by") == "tom"
+    }
+  })
+}
+
 test "an owner who leaves the shop can be removed by another" with scenarios {
   with_server(() => {
     leaver = hire("olga", "owner")

@@ -300,3 +300,21 @@ test "a correction wins over a sound block, and nothing is recalculated" with sc
     expect_half_sound_repair(owner, shop)
   })
 }
+
+// What a checksum can't show
+
+// The customer's 11 1f may be its own, but the donor's 10 20 has the same sum.
+test "a file passes a sum if the bytes that were replaced differ by amounts that cancel"
+    with scenarios {
+  with_server(() => {
+    owner = log_in("owner")
+    for hex in ["01 10 20 40 71", "02 10 20 40 72", "03 10 20 40 73"] {
+      _ = save(owner, "healthy", from_hex(hex), model: "S")
+    }
+
+    checksum = declare(owner, "sum8", 0, 4, at: 4, map: "S/5").text_at("id")
+    made = repair(owner, save(owner, "damaged", from_hex("09 11 1f ff 79"), model: "S"))
+    expect_repair(owner, made, "09 10 20 40 79", unjudged: "", changed: "1..4")
+    expect readings_in(made) == [(checksum, 121, 121, true)]
+  })
+}

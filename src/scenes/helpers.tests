@@ -1,5 +1,5 @@
 // What the scenes share. A helper that returns a Reply leaves it for the scene to check, and any
-// other expects its request to succeed.
+// other expects its request to succeed. An argument that's none is left out of the request.
 import codec
 import json { Json }
 import server/scenarios { Reply, TestClient, anonymous, as_user }
@@ -84,9 +84,11 @@ pub fn correct(
   end: Int,
   kind: Str,
   map: Str = "wm-100/8",
+  reason: Str? = none,
 ) -> Reply {
-  correction = json.object().put("start", start).put("end", end).put("kind", kind)
-  client.post("/maps/{map}/corrections", correction.finish())
+  var body = json.object().put("start", start).put("end", end).put("kind", kind)
+  if reason is some(given) { body = body.put("reason", given) }
+  client.post("/maps/{map}/corrections", body.finish())
 }
 
 pub fn declare(
@@ -105,7 +107,6 @@ pub fn declare(
   client.post("/maps/{map}/checksums", body.finish())
 }
 
-// What's none is left out of the request.
 pub fn repair(
   client: TestClient,
   damaged: Str,

@@ -3,7 +3,9 @@ import json
 import server/scenarios
 import ../dump
 import ../main { with_server }
-import ./helpers { correct, expect_conflict, file, hire, map_of, repair, save, spans_at, upload }
+import ./helpers {
+  correct, expect_conflict, file, hire, log_in, map_of, repair, save, spans_at, upload,
+}
 import ./shops { save_three_boards, three_boards }
 
 test "a map is learned as healthy dumps arrive" with scenarios {
@@ -89,5 +91,16 @@ test "a map has at most 1,000 corrections" with scenarios {
     _ = save(sam, "healthy", "AB11CDx.")
     for _ in 0..1_000 { expect correct(sam, 0, 8, "unit").status() == 201 }
     expect_conflict(correct(sam, 0, 8, "unit"), "too_many")
+  })
+}
+
+test "a correction's reason can have 2,000 bytes" with scenarios {
+  with_server(() => {
+    (owner, longest) = (log_in("owner"), "é".repeat(1_000))
+    _ = save(owner, "healthy", "r1", model: "R")
+    refusal = correct(owner, 0, 1, "unit", "R/2", reason: "{longest}x")
+    expect refusal.status() == 400 and refusal.text_at("field") == "reason"
+    made = correct(owner, 0, 1, "unit", "R/2", reason: longest)
+    expect made.status() == 201 and made.text_at("reason") == longest
   })
 }

@@ -1,8 +1,9 @@
-// Nothing that is sent in the query of /dumps is lost without a refusal.
+// Reading a query. Nothing that's sent in that of /dumps is lost without a refusal.
+import json
 import server/scenarios { Reply, TestClient }
 import ../main { with_server }
-import ../plain { Serial }
-import ./helpers { hire, ids_in, log_in, repair, spans_at, upload }
+import ./helpers { file, hire, ids_in, labels_in, log_in, repair, save, spans_at, upload }
+import ./shops { save_three_boards }
 
 // Unknown names
 
@@ -185,5 +186,22 @@ test "a label in a query loses nothing but the blanks at its ends, or is refused
         }
       }
     }
+  })
+}
+
+// Other routes
+
+test "a route that takes JSON ignores its query" with scenarios {
+  with_server(() => {
+    owner = log_in("owner")
+    healthy = save_three_boards(owner, has_serials: true, model: "WM-9")
+    damaged = save(owner, "damaged", "??97C?z!", serial: "C7X", model: "WM-9")
+    made = owner.post("/repairs?donor={healthy[0]}", json.object().put("damaged", damaged).finish())
+    expect made.status() == 201 and made.text_at("donor") == healthy[2]
+    expect file(owner, made.text_at("id")) == "AB97CDz.".bytes
+
+    mislabeled = save(owner, "damaged", "abc", serial: "S", model: "Z")
+    mended = owner.post("/dumps/{mislabeled}/relabel?serial=Q", `{"model": "Y"}`)
+    expect mended.status() == 201 and labels_in(mended) == `Y damaged "S"`
   })
 }

@@ -158,6 +158,24 @@ test "a dump is relabeled once, and then only its new dump can be" with scenario
   })
 }
 
+test "a relabeling leaves an identical upload alone, and the old dump can be reinstated"
+    with scenarios {
+  with_server(() => {
+    sam = hire("sam", "senior")
+    t1 = save(sam, "healthy", "t1", serial: "S", model: "T")
+    t2 = save(sam, "healthy", "t1", serial: "S", model: "T")
+    u1 = expect_relabeled(sam, t1, `{"model": "U"}`, `U healthy "S"`)
+    expect_boards(sam.get("/maps/T/2"), [t2], boards: 1)
+    twin = sam.get("/dumps/{t2}")
+    expect twin.json_at("withdrawal") == "null" and twin.json_at("relabeled_as") == "null"
+
+    reinstate(sam, t1)
+    expect_boards(sam.get("/maps/T/2"), [t1, t2], boards: 1)
+    expect_boards(sam.get("/maps/U/2"), [u1], boards: 1)
+    expect sam.get("/dumps/{t1}").text_at("relabeled_as") == u1
+  })
+}
+
 test "a relabeled dump is repaired only under its new id, and its saved repair stays"
     with scenarios {
   with_server(() => {
@@ -235,6 +253,29 @@ test "a relabeling as repaired withdraws the copies too, and marks the board" wi
         "repaired",
       )
     }
+  })
+}
+
+test "mending a repair file's serial marks both boards, but not a read with a third serial"
+    with scenarios {
+  with_server(() => {
+    sam = hire("sam", "senior")
+    healthy = save_three_boards(sam, has_serials: true, model: "WM-9")
+    report = repair(sam, save(sam, "damaged", "??97C?z!", serial: "C7X", model: "WM-9"))
+    made = report.text_at("id")
+    mended = expect_relabeled(sam, made, `{"serial": "C7"}`, `WM-9 repaired "C7"`)
+    expect file(sam, mended) == "AB97CDz.".bytes
+    expect sam.get("/repairs/{mended}").status() == 404
+    expect sam.get("/repairs/{made}").body == report.body
+
+    for serial in ["C7", "C7X"] {
+      refusal = upload(sam, "model=WM-9&condition=healthy&serial={serial}", "AB98CDz.")
+      expect_conflict(refusal, "repaired")
+    }
+
+    mistyped = save(sam, "healthy", "AB98CDz.", serial: "CT", model: "WM-9")
+    expect_conflict(relabel(sam, mistyped, `{"serial": "C7"}`), "repaired")
+    expect_boards(sam.get("/maps/WM-9/8"), healthy + [mistyped], boards: 4)
   })
 }
 

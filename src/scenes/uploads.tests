@@ -112,3 +112,21 @@ test "dumps are listed newest first, by model and condition" with scenarios {
     expect ids_in(ann.get("/dumps?model=wm-100&from={page.text_at("next")}")) == [first]
   })
 }
+
+test "a page has 50 dumps, unless it's asked for 1 to 200" with scenarios {
+  with_server(() => {
+    owner = log_in("owner")
+    newest_first = List.filled_by(51, at => save(owner, "damaged", "{at}", model: "P")).reversed()
+    page = owner.get("/dumps?model=P")
+    expect ids_in(page) == newest_first[..50]
+    rest = owner.get("/dumps?model=P&from={page.text_at("next")}")
+    expect ids_in(rest) == newest_first[50..] and rest.json_at("next") == "null"
+
+    whole = owner.get("/dumps?model=P&limit=200")
+    expect ids_in(whole) == newest_first and whole.json_at("next") == "null"
+    for limit in [0, 201] {
+      refusal = owner.get("/dumps?model=P&limit={limit}")
+      expect refusal.status() == 400 and refusal.text_at("field") == "limit"
+    }
+  })
+}

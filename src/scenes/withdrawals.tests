@@ -2,7 +2,9 @@
 import json
 import server/scenarios
 import ../main { with_server }
-import ./helpers { expect_conflict, file, hire, map_of, reinstate, repair, save }
+import ./helpers {
+  expect_boards, expect_conflict, file, hire, log_in, map_of, reinstate, repair, save, withdraw,
+}
 import ./shops { save_three_boards }
 
 test "a withdrawn dump is kept, but is neither evidence nor a donor" with scenarios {
@@ -38,5 +40,38 @@ test "a senior can reinstate an original that was copied onto a board by hand" w
     reinstate(sam, original)
     _ = save(ann, "repaired", "C1")
     expect ann.get("/maps/wm-100/2").json_at("evidence") == json.encode([original])
+  })
+}
+
+test "a withdrawal's reason can have 2,000 bytes, and a second one replaces it" with scenarios {
+  with_server(() => {
+    (owner, longest) = (log_in("owner"), "é".repeat(1_000))
+    id = save(owner, "healthy", "r1", model: "R")
+    path = "/dumps/{id}/withdrawal"
+    refusal = owner.put(path, json.object().put("reason", "{longest}x").finish())
+    expect refusal.status() == 400 and refusal.text_at("field") == "reason"
+    expect owner.get("/dumps/{id}").json_at("withdrawal") == "null"
+    expect owner.put(path, json.object().put("reason", longest).finish()).status() == 204
+    expect owner.get("/dumps/{id}").text_at("withdrawal.reason") == longest
+
+    withdraw(hire("sam", "senior"), id)
+    shown = owner.get("/dumps/{id}")
+    expect shown.text_at("withdrawal.reason") == ""
+      and shown.text_at("withdrawal.saved_by") == "sam"
+  })
+}
+
+test "withdrawing a dump that links two boards raises the count" with scenarios {
+  with_server(() => {
+    owner = log_in("owner")
+    reads = [("x.", "A"), ("y.", "B"), ("z.", "C"), ("y.", "A")].map(
+      ((bytes, serial)) => save(owner, "healthy", bytes, serial)
+    )
+    expect_boards(owner.get("/maps/wm-100/2"), reads, boards: 2)
+    expect map_of(owner, 2) == "fixed [] unit [0..1] unknown [1..2]"
+
+    withdraw(owner, reads[3])
+    expect_boards(owner.get("/maps/wm-100/2"), reads[..3], boards: 3)
+    expect map_of(owner, 2) == "fixed [1..2] unit [0..1] unknown []"
   })
 }
