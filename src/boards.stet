@@ -84,7 +84,7 @@ fn first_read_of_each(dumps: [Dump]) -> List<Size> {
     }
   }
 
-  var boards = graph.UnionFind(), by_checksum = Map<Text, Size>(), by_serial = Map<Text, Size>()
+  var boards = graph.UnionFind(), by_sha256 = Map<Text, Size>(), by_serial = Map<Text, Size>()
   for at, read in dumps {
     invariant every i in 0..dumps.size {
       0 <= boards.smallest_in_set(i) < dumps.size
@@ -92,10 +92,10 @@ fn first_read_of_each(dumps: [Dump]) -> List<Size> {
         and are_one_board(dumps, dumps[i], dumps[boards.smallest_in_set(i)])
     }
 
-    invariant every checksum, i in by_checksum { i < at and dumps[i].sha256 == checksum }
+    invariant every sha256, i in by_sha256 { i < at and dumps[i].sha256 == sha256 }
     invariant every serial, i in by_serial { i < at and dumps[i].serial == serial }
     invariant every i in 0..at {
-      by_checksum.get(dumps[i].sha256) is some(j)
+      by_sha256.get(dumps[i].sha256) is some(j)
         and boards.smallest_in_set(i) == boards.smallest_in_set(j)
     }
 
@@ -105,7 +105,7 @@ fn first_read_of_each(dumps: [Dump]) -> List<Size> {
       }
     }
 
-    if by_checksum.put(read.sha256, at) is some(earlier) { _ = boards.union(earlier, at) }
+    if by_sha256.put(read.sha256, at) is some(earlier) { _ = boards.union(earlier, at) }
     serial = read.serial else continue
     if by_serial.put(serial, at) is some(earlier) { _ = boards.union(earlier, at) }
   }

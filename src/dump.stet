@@ -42,16 +42,17 @@ pub fn Dump.layout(self) -> Layout {
   Layout { model: @model, length: @length }
 }
 
-pub spec fn is_checksum(text: Str, bytes: [u8]) -> Bool {
+pub spec fn is_sha256_of(text: Str, bytes: [u8]) -> Bool {
   text.bytes == codec.hex_of(sha256.sha256_of(bytes))
 }
 
 pub spec fn Dump.describes(self, bytes: [u8]) -> Bool {
-  @length == bytes.size and is_checksum(@sha256, bytes)
+  @length == bytes.size and is_sha256_of(@sha256, bytes)
 }
 
-pub fn checksum(bytes: [u8]) -> Text {
-  claim is_checksum(result, bytes)
+// Returns the SHA-256 in hex, by which copies of a dump are recognized.
+pub fn sha256_of(bytes: [u8]) -> Text {
+  claim is_sha256_of(result, bytes)
 
   codec.hex(sha256.sha256(bytes))
 }

@@ -172,7 +172,7 @@ fn upload(caller: SignedIn<Text>, request: Request, labels: Labels, body: http.B
   refuse_dot_segment(model)
   serial = optional_label_in("serial", labels.serial)
   length = Length.of(body.bytes.size) else fail error.bad_request("the dump is empty")
-  sha256 = dump.checksum(body.bytes)
+  sha256 = dump.sha256_of(body.bytes)
 
   database.write(request, caller, (state, tx) => {
     id = tx.new_id()

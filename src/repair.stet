@@ -94,7 +94,7 @@ pub type Draft {
   read_from: ProofOnly<State>,
 }
   claim is_repair(@read_from, @bytes, @report, @map)
-  claim dump.is_checksum(@sha256, @bytes)
+  claim dump.is_sha256_of(@sha256, @bytes)
   claim identical(@known.read_from, @read_from)
 
 // Without a `wanted` donor, this takes the newest dump that's evidence.
@@ -131,7 +131,7 @@ spec fn are_apart(state: State, one: Text, other: Text) -> Bool {
     and (a.serial is none or b.serial is none or a.serial != b.serial)
 }
 
-// Three of these dumps have neither a serial nor a checksum in common.
+// Three of these dumps have neither a serial nor a SHA-256 in common.
 spec fn has_three_apart(state: State, ids: [Text]) -> Bool {
   any a in ids {
     any b in ids {
@@ -221,7 +221,7 @@ pub fn draft(state: State, damaged: Str, wanted_donor: Text?) -> Draft {
 
   // This is what a draft promises.
   prove is_repair(state, bytes, report, map)
-  sha256 = dump.checksum(bytes)
+  sha256 = dump.sha256_of(bytes)
   Draft { bytes, report, sha256, map, known, read_from: proof_only(state) }
 }
 

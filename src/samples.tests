@@ -14,7 +14,7 @@ pub fn labels(
     length: bytes.size,
     condition,
     serial,
-    sha256: dump.checksum(bytes),
+    sha256: dump.sha256_of(bytes),
     saved_by: "ann",
     saved_at: Moment.epoch(),
   }

@@ -11,8 +11,8 @@ import ./roles { Role }
 pub data DumpIndexes {
   model: store.Index<Text>,
   healthy: store.Index<Layout>,
-  healthy_checksum: store.Index<Text>,
-  repaired_checksum: store.Index<Text>,
+  healthy_sha256: store.Index<Text>,
+  repaired_sha256: store.Index<Text>,
   repaired_board: store.Index<(Text, Text)>,  // by model and serial
 }
 
@@ -22,11 +22,11 @@ pub DumpIndexes is store.Indexes<Text, Dump> {
     match saved.condition {
       :healthy => {
         @healthy.add(saved.layout())
-        @healthy_checksum.add(saved.sha256)
+        @healthy_sha256.add(saved.sha256)
       }
       :damaged => {}
       :repaired => {
-        @repaired_checksum.add(saved.sha256)
+        @repaired_sha256.add(saved.sha256)
         if saved.serial is some(serial) { @repaired_board.add((saved.model, serial)) }
       }
     }
@@ -75,7 +75,7 @@ pub State is store.Tables
 
 pub const database = saved_state.Database<State>.new()
 
-// Every dump has its bytes, and its length and checksum are theirs.
+// Every dump has its bytes, and its length and SHA-256 are theirs.
 pub spec fn State.is_valid(self) -> Bool {
   every id: Text {
     if @dumps.row(id) is some(labels) {
@@ -178,7 +178,7 @@ pub fn State.has_repaired(self, sha256: Str) -> Bool {
     @dumps.row(id) is some(saved) and saved.condition is :repaired and saved.sha256 == sha256
   }
 
-  @dumps.count_by(it => it.repaired_checksum, sha256) > 0
+  @dumps.count_by(it => it.repaired_sha256, sha256) > 0
 }
 
 // Returns whether a dump is a copy of a repaired one, or was read from a board that has been
@@ -199,7 +199,7 @@ pub fn State.comes_from_repair(self, labels: Dump) -> Bool {
   @dumps.count_by(it => it.repaired_board, (labels.model, serial)) > 0
 }
 
-// Withdraws each healthy dump that has this checksum, unless it's withdrawn already.
+// Withdraws each healthy dump that has this SHA-256, unless it's withdrawn already.
 pub fn State.withdraw_copies(edit self, sha256: Str, withdrawal: Withdrawal) {
   claim identical(self, State { ..old self, withdrawals: @withdrawals })
   claim every id: Text {
@@ -213,7 +213,7 @@ pub fn State.withdraw_copies(edit self, sha256: Str, withdrawal: Withdrawal) {
     }
   }
 
-  copies = @dumps.all_with_key(it => it.healthy_checksum, sha256).keys()
+  copies = @dumps.all_with_key(it => it.healthy_sha256, sha256).keys()
   for done, id in copies {
     invariant every other: Text {
       earlier = (old @withdrawals).row(other)

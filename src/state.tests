@@ -118,7 +118,7 @@ test "nothing that comes from a repair is saved as healthy" {
     == "nothing that comes from a repair is saved as healthy"
 }
 
-test "a repair is recognized by its checksum, or by its model and serial" {
+test "a repair is recognized by its SHA-256, or by its model and serial" {
   var state = State {}
   condition = each(Condition.all)
   add_dump(edit state, "saved", condition, [1, 4], serial: "S1")

@@ -17,7 +17,7 @@ proof fn three_boards_are_apart(state: State, ids: [Text], count: Int) {
     b = ids[dumps.find(picked[1]) else 0]
     c = ids[dumps.find(picked[2]) else 0]
 
-    // Any two that shared a serial or a checksum would be of one board.
+    // Any two that shared a serial or a SHA-256 would be of one board.
     prove not boards.are_one_board(dumps, picked[0], picked[1])
     prove not boards.are_one_board(dumps, picked[0], picked[2])
     prove not boards.are_one_board(dumps, picked[1], picked[2])
