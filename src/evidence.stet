@@ -3,7 +3,7 @@ import ./boards
 import ./byte_map { Correction, Kind }
 import ./checksums { Checksum, Declared }
 import ./dump { Dump, Label, Layout }
-import ./state { SavedCorrection, State }
+import ./state { State }
 import ./verdicts { Verdicts }
 
 // It would be evidence if its map had no checksums.
@@ -135,32 +135,12 @@ pub spec fn is_newest_word(word: Kind?, state: State, layout: Layout, at: Int) -
   }
 }
 
-// Returns a map's corrections with their ids, oldest first.
-pub fn saved_corrections(state: State, layout: Layout) -> List<(Text, SavedCorrection)> {
-  claim every (id, saved) in result { state.corrections.row((layout, id)) == saved }
-  claim every id: Text {
-    if state.corrections.row((layout, id)) is some(saved) { result.has((id, saved)) }
-  }
-
-  claim every j in 0..result.size {
-    every i in 0..j { result[i].0 < result[j].0 }
-  }
-
-  rows = state.corrections.all().under(layout).to_list()
-  prove every row in rows { row.0.0 == layout }
-  prove every j in 0..rows.size {
-    every i in 0..j { rows[i].0.1 < rows[j].0.1 }
-  }
-
-  rows.map((((_, id), saved)) => (id, saved))
-}
-
-fn corrections_for(state: State, layout: Layout) -> List<Correction> {
+fn corrections_to_apply(state: State, layout: Layout) -> List<Correction> {
   claim every at in 0..layout.length {
     is_newest_word(byte_map.last_word(result, at), state, layout, at)
   }
 
-  saved_corrections(state, layout).map(((_, saved)) => saved.correction)
+  state.corrections_for(layout).map(((_, saved)) => saved.correction)
 }
 
 pub data LearnedMap {
@@ -208,7 +188,7 @@ pub fn learn(state: State, layout: Layout, known: Verdicts) -> LearnedMap {
   var kinds = find_variation(state, evidence, layout.length)
     .map(varies => byte_map.judge(varies, board_count))
 
-  corrections = corrections_for(state, layout)
+  corrections = corrections_to_apply(state, layout)
   byte_map.correct(edit kinds, corrections)
   LearnedMap {
     evidence,
@@ -238,5 +218,5 @@ pub fn LearnedMap.is_current(self, state: State, layout: Layout, known: Verdicts
   // The checksums come first, since every dump would have to be read for a new one.
   @checksums == state.checksums_for(layout)
     and @evidence == ids_for(state, layout, known)
-    and @corrections == corrections_for(state, layout)
+    and @corrections == corrections_to_apply(state, layout)
 }

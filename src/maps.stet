@@ -81,8 +81,7 @@ fn show(_: SignedIn<Text>, request: Request, model: WithSlashes, length: Length)
       fixed: byte_map.spans_of(map.kinds, :fixed),
       unit: byte_map.spans_of(map.kinds, :unit),
       unknown: byte_map.spans_of(map.kinds, :unknown),
-      corrections: evidence.saved_corrections(state, layout)
-        .map(((id, saved)) => correction_view(id, saved)),
+      corrections: state.corrections_for(layout).map(((id, saved)) => correction_view(id, saved)),
       checksums: state.checksums_for(layout).map(checksum_view),
     }
   })

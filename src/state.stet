@@ -126,6 +126,26 @@ pub fn State.refuse_if_relabeled(self, id: Str) {
   }
 }
 
+// Returns a map's corrections with their ids, oldest first.
+pub fn State.corrections_for(self, layout: Layout) -> List<(Text, SavedCorrection)> {
+  claim every (id, saved) in result { @corrections.row((layout, id)) == saved }
+  claim every id: Text {
+    if @corrections.row((layout, id)) is some(saved) { result.has((id, saved)) }
+  }
+
+  claim every j in 0..result.size {
+    every i in 0..j { result[i].0 < result[j].0 }
+  }
+
+  rows = @corrections.all().under(layout).to_list()
+  prove every row in rows { row.0.0 == layout }
+  prove every j in 0..rows.size {
+    every i in 0..j { rows[i].0.1 < rows[j].0.1 }
+  }
+
+  rows.map((((_, id), saved)) => (id, saved))
+}
+
 // Returns a map's checksums, oldest first.
 pub fn State.checksums_for(self, layout: Layout) -> List<Declared> {
   claim @has_checksums(layout, result)
