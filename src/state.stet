@@ -1,4 +1,6 @@
-// The stored data, and the rules that every change to it follows.
+// The stored data. rules.stet has the rules that every change to it follows.
+part rules
+
 import error
 import server/saved_state { Tx }
 import server/store
@@ -245,205 +247,5 @@ pub fn State.withdraw_copies(edit self, sha256: Str, withdrawal: Withdrawal) {
     }
 
     if not @withdrawals.has(id) { @withdrawals.insert(id, withdrawal) }
-  }
-}
-
-pub State is saved_state.Stored {
-  keeps_members = true
-
-  fn rules(before: State, after: State, edit tx: Tx) {
-    // A new table won't compile until it's listed here.
-    State { dumps, contents, reports, corrections, checksums, withdrawals, relabelings } = after
-
-    labels_stay = dumps.all_old_rows(before.dumps, _ => false)
-    kept_labels_stay = tx.keeps_rule("a dump's labels never change", labels_stay)
-    proved require kept_labels_stay
-
-    bytes_stay = contents.all_old_rows(before.contents, _ => false)
-    kept_bytes_stay = tx.keeps_rule("a dump's bytes never change", bytes_stay)
-    proved require kept_bytes_stay
-
-    reports_stay = reports.all_old_rows(before.reports, _ => false)
-    kept_reports_stay = tx.keeps_rule("a repair's report never changes", reports_stay)
-    proved require kept_reports_stay
-
-    relabelings_stay = relabelings.all_old_rows(before.relabelings, _ => false)
-    kept_relabelings_stay = tx.keeps_rule("a dump's relabeled_as never changes", relabelings_stay)
-    proved require kept_relabelings_stay
-
-    repairs_are_labeled =
-      reports.all_changes(before.reports, (id, _, _) => dumps.get(id)?.condition == :repaired)
-    kept_repairs_are_labeled =
-      tx.keeps_rule("a repair file is labeled as repaired", repairs_are_labeled)
-    proved require kept_repairs_are_labeled
-
-    no_relabeled_is_repaired = reports.all_changes(before.reports, (_, _, new) => {
-      report = new else return true
-      not relabelings.has(report.damaged)
-    })
-
-    kept_no_relabeled_is_repaired =
-      tx.keeps_rule("a relabeled dump isn't repaired", no_relabeled_is_repaired)
-    proved require kept_no_relabeled_is_repaired
-
-    no_repair_is_healthy = dumps.all_changes(before.dumps, (_, _, new) => {
-      labels = new else return true
-      labels.condition is not :healthy or not before.comes_from_repair(labels)
-    })
-
-    kept_no_repair_is_healthy =
-      tx.keeps_rule("nothing that comes from a repair is saved as healthy", no_repair_is_healthy)
-    proved require kept_no_repair_is_healthy
-
-    donors_match = reports.all_changes(before.reports, (_, _, new) => {
-      report = new else return true
-      customer = dumps.get(report.damaged) else return false
-      donor = dumps.get(report.donor) else return false
-      donor.condition is :healthy
-        and not withdrawals.has(report.donor)
-        and donor.model == customer.model
-        and donor.length == customer.length
-    })
-
-    kept_donors_match =
-      tx.keeps_rule("a donor is a healthy dump of the same model and length", donors_match)
-    proved require kept_donors_match
-
-    // These are only guarded, since the dumps are read before the change begins.
-    donors_pass = reports.all_changes(before.reports, (_, _, new) => {
-      report = new else return true
-      dumps.has(report.donor) and after.passes_checksums(report.donor)
-    })
-
-    tx.guard_rule("a donor passes its map's checksums", donors_pass)
-
-    files_match = reports.all_changes(before.reports, (id, _, new) => {
-      report = new else return true
-      file = contents.get(id) else return false
-      customer = contents.get(report.damaged) else return false
-      donor = contents.get(report.donor) else return false
-      report.findings.account_for(file, customer, donor)
-    })
-
-    tx.guard_rule(
-      "a repair file keeps what its report says, and is otherwise the donor's",
-      files_match,
-    )
-
-    readings_match = reports.all_changes(before.reports, (id, _, new) => {
-      report = new else return true
-      labels = dumps.get(id) else return false
-      file = contents.get(id) else return false
-      report.checksums == read_all(after.checksums_for(labels.layout()), file)
-    })
-
-    tx.guard_rule("a report shows what each checksum makes of its file", readings_match)
-
-    is_senior = tx.role >= Role.senior.rank
-    seniors_correct = corrections.all_changes(before.corrections, (_, _, _) => is_senior)
-    kept_seniors_correct = tx.keeps_rule("only a senior corrects a map", seniors_correct)
-    proved require kept_seniors_correct
-
-    seniors_withdraw = withdrawals.all_changes(before.withdrawals, (id, earlier, _) => {
-      if is_senior { return true }
-      labels = dumps.get(id) else return false
-      earlier is none
-        and after.has_repaired(labels.sha256)
-        and not before.has_repaired(labels.sha256)
-    })
-
-    kept_seniors_withdraw =
-      tx.keeps_rule("only a senior or a new repaired copy withdraws evidence", seniors_withdraw)
-    proved require kept_seniors_withdraw
-
-    corrections_fit = corrections.all_changes(before.corrections, ((layout, _), _, new) => {
-      saved = new else return true
-      saved.correction.span.start < saved.correction.span.end <= layout.length
-    })
-
-    kept_corrections_fit = tx.keeps_rule("a correction is inside its map", corrections_fit)
-    proved require kept_corrections_fit
-
-    seniors_declare = checksums.all_changes(before.checksums, (_, _, _) => is_senior)
-    kept_seniors_declare = tx.keeps_rule("only a senior changes a map's checksums", seniors_declare)
-    proved require kept_seniors_declare
-
-    checksums_fit = checksums.all_changes(before.checksums, ((layout, _), _, new) => {
-      checksum = new else return true
-      checksum.fits(layout.length)
-    })
-
-    kept_checksums_fit = tx.keeps_rule("a checksum fits its map", checksums_fit)
-    proved require kept_checksums_fit
-
-    // These are proved and not guarded, so that no change has to wait while dumps are hashed or
-    // read.
-    if not tx.skips_proof {
-      proved require after.keeps_dumps_of(before)
-      proved require if before.is_valid() { after.is_valid() }
-      proved require if before.is_valid() { passes_off_no_repair(before, after) }
-      proved require leaves_no_repair_in_evidence(before, after)
-      proved require if before.is_valid() { repairs_nothing_against_itself(before, after) }
-    }
-  }
-}
-
-// The harm: no new healthy dump has the very bytes of a repaired one, or is of the same board.
-spec fn passes_off_no_repair(before: State, after: State) -> Bool {
-  every id: Text {
-    if before.dumps.row(id) is none
-        and after.dumps.row(id) is some(new)
-        and new.condition is :healthy {
-      every earlier: Text {
-        if before.dumps.row(earlier) is some(repaired) and repaired.condition is :repaired {
-          after.contents.row(id) != before.contents.row(earlier)
-            and (new.serial is none or new.serial != repaired.serial or new.model != repaired.model)
-        }
-      }
-    }
-  }
-}
-
-// The same harm in the other order: when an upload shows that some bytes are a repair file's, no
-// dump that has them is still evidence. A repair that's made here shows no such thing about an
-// older dump, which it can only have restored.
-spec fn leaves_no_repair_in_evidence(before: State, after: State) -> Bool {
-  every id: Text {
-    if before.dumps.row(id) is none
-        and after.dumps.row(id) is some(repaired)
-        and repaired.condition is :repaired
-        and after.reports.row(id) is none
-        and not before.has_repaired(repaired.sha256) {
-      every other: Text {
-        if after.dumps.row(other) is some(twin) and twin.sha256 == repaired.sha256 {
-          twin.condition is not :healthy or after.withdrawals.row(other) is not none
-        }
-      }
-    }
-  }
-}
-
-// The harm: a copy of the customer's dump in the evidence makes its damage look like unit bytes. So
-// when a repair is saved, every healthy dump of that model with those very bytes is withdrawn, or
-// fails a checksum.
-spec fn repairs_nothing_against_itself(before: State, after: State) -> Bool {
-  every id: Text {
-    if before.reports.row(id) is none
-        and after.reports.row(id) is some(report)
-        and after.dumps.row(report.damaged) is some(customer) {
-      every other: Text {
-        if after.dumps.row(other) is some(twin)
-            and twin.model == customer.model
-            and after.contents.row(other) == after.contents.row(report.damaged) {
-          twin.condition is not :healthy
-            or after.withdrawals.row(other) is not none
-            or any key: Text {
-              after.checksums.row((twin.layout(), key)) is some(checksum)
-                and after.contents.row(other) is some(bytes)
-                and if checksum.passes(bytes) returns passed { not passed }
-            }
-        }
-      }
-    }
   }
 }
