@@ -2,7 +2,7 @@
 import ./boards
 import ./byte_map { Correction, Kind }
 import ./checksums { Checksum, Declared }
-import ./dump { Dump, Label, Layout }
+import ./dump { Dump, Layout }
 import ./state { State }
 import ./verdicts { Verdicts }
 
@@ -82,22 +82,6 @@ pub fn failing_ids(state: State, layout: Layout, known: Verdicts) -> List<Text> 
 
   passing = Set.of(ids_for(state, layout, known))
   candidates_for(state, layout).filter(id => not passing.has(id))
-}
-
-pub spec fn is_candidate_copy(state: State, original: Dump, id: Text) -> Bool {
-  is_candidate(state, original.layout(), id) and state.dumps.row(id)?.sha256 == original.sha256
-}
-
-// Returns the id of the newest candidate that has this dump's layout and SHA-256. It's evidence
-// just if this dump passes the map's checksums.
-pub fn newest_copy(state: State, original: Dump) -> Text? {
-  claim if result is some(id) { is_candidate_copy(state, original, id) }
-  claim every id: Text {
-    if is_candidate_copy(state, original, id) { result is some(newest) and id <= newest }
-  }
-
-  candidates_for(state, original.layout())
-    .last_where(id => state.labels_of(id).sha256 == original.sha256)
 }
 
 // Returns whether the dumps differ at each offset. It holds only two of them in memory at a time.
@@ -199,14 +183,6 @@ pub fn learn(state: State, layout: Layout, known: Verdicts) -> LearnedMap {
   }
 }
 
-pub fn LearnedMap.newest_with_serial(self, state: State, serial: Label) -> Text? {
-  claim if result is none {
-    every id in @evidence { state.dumps.row(id) is some(read) and read.serial != serial }
-  }
-
-  @evidence.last_where(id => state.labels_of(id).serial == serial)
-}
-
 // Returns whether nothing that this map came from has changed.
 pub fn LearnedMap.is_current(self, state: State, layout: Layout, known: Verdicts) -> Bool {
   claim if result
@@ -219,4 +195,38 @@ pub fn LearnedMap.is_current(self, state: State, layout: Layout, known: Verdicts
   @checksums == state.checksums_for(layout)
     and @evidence == ids_for(state, layout, known)
     and @corrections == corrections_to_apply(state, layout)
+}
+
+// Returns the id of the newest dump in a map's evidence that has this dump's serial.
+pub fn newest_with_serial_of(state: State, map: LearnedMap, original: Str) -> Text? {
+  claim if result is none and state.dumps.row(original)?.serial is some(serial) {
+    every id in map.evidence { state.dumps.row(id) is some(read) and read.serial != serial }
+  }
+
+  serial = try state.labels_of(original).serial
+  map.evidence.last_where(id => state.labels_of(id).serial == serial)
+}
+
+// Returns the id of the newest dump in its map's evidence that has this dump's bytes.
+//
+// Searching a LearnedMap would give the same answer. But that rests on verdicts from before the
+// change, and the proof that no route repairs a dump against itself sees only the change. So this
+// finds the copies afresh. They pass the checksums just if the original does, so only it is read.
+pub fn newest_with_bytes_of(state: State, original: Str) -> Text? {
+  newest = try newest_copy(state, state.labels_of(original))
+  if state.passes_checksums(original) { newest } else { none }
+}
+
+spec fn is_candidate_copy(state: State, original: Dump, id: Text) -> Bool {
+  is_candidate(state, original.layout(), id) and state.dumps.row(id)?.sha256 == original.sha256
+}
+
+fn newest_copy(state: State, original: Dump) -> Text? {
+  claim if result is some(id) { is_candidate_copy(state, original, id) }
+  claim every id: Text {
+    if is_candidate_copy(state, original, id) { result is some(newest) and id <= newest }
+  }
+
+  candidates_for(state, original.layout())
+    .last_where(id => state.labels_of(id).sha256 == original.sha256)
 }

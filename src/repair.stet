@@ -225,8 +225,43 @@ pub fn draft(state: State, damaged: Str, wanted_donor: Text?) -> Draft {
   Draft { bytes, report, sha256, map, known, read_from: proof_only(state) }
 }
 
-// Saves a draft's file as a repaired dump, and its report under the same id. The dump and the
-// evidence are checked here, inside the change, where no other request can come between.
+// The only text in the message is an id that the store made, which is safe to log and to send.
+fn conflict_with_id(code: error.Sentence, take message: LogLine) -> error.Error {
+  error.conflict(error.any_text(message), code)
+}
+
+// This runs inside the change that saves a draft, where no other request can come between.
+fn Draft.refuse_if_unsafe(self, state: State, allow_bad_checksum: Bool, allow_same_board: Bool) {
+  damaged = @report.damaged
+  state.refuse_if_relabeled(damaged)
+  if not @map.is_current(state, state.labels_of(damaged).layout(), @known) {
+    fail error.conflict("the map changed meanwhile, so ask again", code: "map_changed")
+  }
+
+  if evidence.newest_with_bytes_of(state, damaged) is some(twin) {
+    fail conflict_with_id(
+      "still_evidence",
+      "healthy dump {twin} has the same bytes, and a senior can withdraw it",
+    )
+  }
+
+  if not allow_bad_checksum
+      and @report.checksums.first_where(reading => not reading.passes()) is some(failed) {
+    fail conflict_with_id(
+      "bad_checksum",
+      "the file fails checksum {failed.declared.id}, and allow_bad_checksum saves it anyway",
+    )
+  }
+
+  if not allow_same_board and evidence.newest_with_serial_of(state, @map, damaged) is some(read) {
+    fail conflict_with_id(
+      "same_board",
+      "healthy dump {read} has the same serial: have it withdrawn, or send allow_same_board",
+    )
+  }
+}
+
+// Saves a draft's file as a repaired dump, and its report under the same id.
 pub fn save(
   edit state: State,
   id: Str,
@@ -280,44 +315,8 @@ pub fn save(
     }
   }
 
-  state.refuse_if_relabeled(made.report.damaged)
+  made.refuse_if_unsafe(state, allow_bad_checksum, allow_same_board)
   customer = state.labels_of(made.report.damaged)
-  if not made.map.is_current(state, customer.layout(), made.known) {
-    fail error.conflict("the map changed meanwhile, so ask again", code: "map_changed")
-  }
-
-  if evidence.newest_copy(state, customer) is some(twin)
-      and state.passes_checksums(made.report.damaged) {
-    // The store made this id, so it's safe to log and to send.
-    fail error.conflict(
-      error.any_text("healthy dump {twin} has the same bytes, and a senior can withdraw it"),
-      code: "still_evidence",
-    )
-  }
-
-  if not allow_bad_checksum
-      and made.report.checksums.first_where(reading => not reading.passes()) is some(failed) {
-    // The store made this id too.
-    fail error.conflict(
-      error.any_text(
-        "the file fails checksum {failed.declared.id}, and allow_bad_checksum saves it anyway"
-      ),
-      code: "bad_checksum",
-    )
-  }
-
-  if not allow_same_board
-      and customer.serial is some(serial)
-      and made.map.newest_with_serial(state, serial) is some(read) {
-    // The store made this id too.
-    fail error.conflict(
-      error.any_text(
-        "healthy dump {read} has the same serial: have it withdrawn, or send allow_same_board"
-      ),
-      code: "same_board",
-    )
-  }
-
   labels = Dump { ..customer, condition: :repaired, sha256: made.sha256, saved_by, saved_at }
   state.add_dump(id, labels, made.bytes)
   state.reports.insert(id, made.report)
