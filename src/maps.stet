@@ -182,11 +182,10 @@ fn add_checksum(
   claim before save_checksum(_, _, _, _, _, is_allowed) { is_allowed == new.allow_failing }
 
   layout = layout_in(model, length)
-  known = database.read(request, state => evidence.try_checksums(state, layout, [
-    checksum_in(new, layout),
-  ]))
+  checksum = checksum_in(new, layout)
+  known = database.read(request, state => evidence.try_checksums(state, layout, [checksum]))
   database.write(request, caller, (state, tx) => {
-    (id, checksum) = (tx.new_id(), checksum_in(new, layout))
+    id = tx.new_id()
     save_checksum(edit state, layout, id, checksum, known, new.allow_failing)
     Created(checksum_view(Declared { id, checksum })).respond()
   })
@@ -202,6 +201,8 @@ fn save_checksum(
   known: Verdicts,
   allow_failing: Bool,
 ) {
+  require checksum.fits(layout.length)
+
   // The harm: a dump that leaves the evidence may be the one that showed a byte to be the unit's.
   claim if not allow_failing and (old state).keeps_dumps_of(known.read_from) {
     every map: Layout {
