@@ -6,6 +6,7 @@ import server/http { Created, Reply, Request, Response, SignedIn, Staff }
 import server/verbs { Verbs }
 import ./accounts
 import ./dump { Condition, Dump, Label, Length }
+import ./retries
 import ./state { database, Reason, State, Withdrawal }
 
 pub fn add_routes(edit router: http.Router<Text>) {
@@ -164,8 +165,8 @@ fn upload(caller: SignedIn<Text>, request: Request, labels: Labels, body: http.B
   }
 
   refuse_trimmed_plus(request) catch e {
-    // An earlier version may have saved this upload, and only a write recognizes a retry.
-    return database.write(request, caller, (_, _) => fail e)
+    // A version from before this check may have saved the upload.
+    return retries.first_reply_or_fail(request, caller, e)
   }
 
   model = label_in("model", labels.model)

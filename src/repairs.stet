@@ -9,6 +9,7 @@ import ./checksums { Reading }
 import ./graft { Findings }
 import ./maps { ChecksumView }
 import ./repair
+import ./retries
 import ./spans { Span }
 import ./state { database, Report }
 
@@ -91,8 +92,8 @@ fn create(caller: SignedIn<Text>, request: Request, new: NewRepair) -> Response 
   // Learning a map reads all of its evidence, so it's done before the change, which others wait
   // for.
   draft = database.read(request, state => repair.draft(state, new.damaged, new.donor)) catch e {
-    // This may be a retry of a repair that was saved, which only a write recognizes.
-    return database.write(request, caller, (_, _) => fail e)
+    // The repair may have been saved before whatever now stands in its way.
+    return retries.first_reply_or_fail(request, caller, e)
   }
 
   prove draft.report.damaged == new.damaged
