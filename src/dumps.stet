@@ -1,11 +1,11 @@
 // The routes that save dumps, show them, relabel them, and withdraw them from the evidence.
 import error
 import json { Json }
-import url
 import server/http { Created, Reply, Request, Response, SignedIn, Staff }
 import server/verbs { Verbs }
 import ./accounts
 import ./dump { Condition, Dump, Label, Length }
+import ./query
 import ./retries
 import ./state { database, Reason, State, Withdrawal }
 
@@ -85,35 +85,6 @@ fn has_raw_body(request: Request) -> Bool {
     and request.header("content-range") is none
 }
 
-fn raw_query(request: Request) -> Str { request.target().cut('?').1 else "" }
-
-fn query_of(request: Request) -> List<url.Param> { url.parse_query(raw_query(request)) }
-
-// The library skips a name that isn't one of a query's fields, which would hide a typing mistake.
-fn refuse_unknown_names(request: Request, known: [Text]) {
-  claim fails == any sent in query_of(request) { not known.has(sent.name) }
-
-  if query_of(request).first_where(sent => not known.has(sent.name)) is some(unknown) {
-    refusal = error.bad_request("this route takes no such name in its query", code: "unknown_name")
-    fail error.with_field(refusal, unknown.name)
-  }
-}
-
-// A query's bare + is a space, so at either end of a label it would be trimmed without a trace.
-fn refuse_trimmed_plus(request: Request) {
-  as_pluses = url.parse_query(raw_query(request).replace("+", "%2B"))
-  for at, sent in query_of(request) {
-    if sent.name is "model" | "serial"
-        and sent.value.trim().size < as_pluses[at].value.trim().size {
-      refusal = error.bad_request(
-        "a bare + is read as a space, so send a plus as %2B",
-        code: "ambiguous_plus",
-      )
-      fail error.with_field(refusal, sent.name)
-    }
-  }
-}
-
 // Saves a dump that a person has labeled, and keeps what comes from a repair out of the evidence.
 fn save_labeled(edit state: State, id: Str, new: Dump, take bytes: List<u8>) {
   if new.condition is :healthy and state.comes_from_repair(new) {
@@ -152,10 +123,10 @@ fn upload(caller: SignedIn<Text>, request: Request, labels: Labels, body: http.B
 
   // Nothing else was sent, so no label is dropped.
   claim before State.add_dump(_, _, _, _) {
-    every sent in query_of(request) { sent.name is "model" | "condition" | "serial" }
+    every sent in query.params_of(request) { sent.name is "model" | "condition" | "serial" }
   }
 
-  refuse_unknown_names(request, known: ["model", "condition", "serial"])
+  query.refuse_unknown_names(request, known: ["model", "condition", "serial"])
   if not has_raw_body(request) {
     fail error.new(
       415,
@@ -164,7 +135,7 @@ fn upload(caller: SignedIn<Text>, request: Request, labels: Labels, body: http.B
     )
   }
 
-  refuse_trimmed_plus(request) catch e {
+  query.refuse_trimmed_plus(request) catch e {
     // A version from before this check may have saved the upload.
     return retries.first_reply_or_fail(request, caller, e)
   }
@@ -205,8 +176,8 @@ data DumpPage { dumps: List<DumpView>, next: Text? }
 DumpPage is Json { writes_null = true }
 
 fn list(_: SignedIn<Text>, request: Request, wanted: Wanted) -> DumpPage {
-  refuse_unknown_names(request, known: ["model", "condition", "from", "limit"])
-  refuse_trimmed_plus(request)
+  query.refuse_unknown_names(request, known: ["model", "condition", "from", "limit"])
+  query.refuse_trimmed_plus(request)
   model = optional_label_in("model", wanted.model)
   database.read(request, state => {
     page = if model is some(name) {
