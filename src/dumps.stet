@@ -4,9 +4,10 @@ import json { Json }
 import server/http { Created, Reply, Request, Response, SignedIn, Staff }
 import server/verbs { Verbs }
 import ./accounts
-import ./dump { Condition, Dump, Label, Length }
+import ./dump { Condition, Dump, Length }
 import ./query
 import ./retries
+import ./sent_labels { NewLabels }
 import ./state { database, Reason, State, Withdrawal }
 
 pub fn add_routes(edit router: http.Router<Text>) {
@@ -59,21 +60,6 @@ fn view(state: State, id: Str, saved: Dump) -> DumpView {
     saved_at,
     withdrawal,
     relabeled_as,
-  }
-}
-
-fn label_in(field: Str, typed: Str) -> Label {
-  error.check_field(field, dump.read_label(typed), "must be 1 to 100 printable ASCII characters")
-}
-
-fn optional_label_in(field: Str, typed: Text?) -> Label? { label_in(field, try typed) }
-
-const path_separators = ascii_set("/\\;")
-
-// A model is part of its map's path, where such a segment would be refused.
-fn refuse_dot_segment(model: Str) {
-  if model.split_in(path_separators).any(segment => segment is "." | "..") {
-    fail error.with_field(error.bad_request("can't have . or .. as a whole part"), "model")
   }
 }
 
@@ -140,9 +126,8 @@ fn upload(caller: SignedIn<Text>, request: Request, labels: Labels, body: http.B
     return retries.first_reply_or_fail(request, caller, e)
   }
 
-  model = label_in("model", labels.model)
-  refuse_dot_segment(model)
-  serial = optional_label_in("serial", labels.serial)
+  model = sent_labels.new_model_in(labels.model)
+  serial = sent_labels.optional_label_in("serial", labels.serial)
   length = Length.of(body.bytes.size) else fail error.bad_request("the dump is empty")
   sha256 = dump.sha256_of(body.bytes)
 
@@ -178,7 +163,7 @@ DumpPage is Json { writes_null = true }
 fn list(_: SignedIn<Text>, request: Request, wanted: Wanted) -> DumpPage {
   query.refuse_unknown_names(request, known: ["model", "condition", "from", "limit"])
   query.refuse_trimmed_plus(request)
-  model = optional_label_in("model", wanted.model)
+  model = sent_labels.optional_label_in("model", wanted.model)
   database.read(request, state => {
     page = if model is some(name) {
       rows = state.dumps.all_with_key(it => it.model, name).reversed()
@@ -216,9 +201,6 @@ fn find_file(state: State, id: Str) -> List<u8> {
 
   error.found(state.contents.get(id))
 }
-
-// A label that's none is carried over, and an empty serial means no serial.
-data NewLabels is Json { model: Text?, serial: Text?, condition: Condition? }
 
 fn relabel(caller: Staff<Text>, request: Request, id: Str, sent: NewLabels) -> Response {
   // What's saved is the relabeling that was asked for, and the reply shows the new dump.
@@ -299,24 +281,16 @@ fn save_relabeled(
       or identical(state.withdrawals.row(other), (old state).withdrawals.row(other))
   }
 
-  model = optional_label_in("model", sent.model)
-  if model is some(name) { refuse_dot_segment(name) }
-  serial = if sent.serial == "" { none } else { optional_label_in("serial", sent.serial) }
-
+  wanted = sent.checked()
   earlier = error.found(state.dumps.get(id))
   state.refuse_if_relabeled(id)
-  relabeled = Dump {
-    ..earlier,
-    model: model else earlier.model,
-    serial: if sent.serial is none { earlier.serial } else { serial },
-    condition: sent.condition else earlier.condition,
-  }
-
+  relabeled = wanted.applied_to(earlier)
   if relabeled == earlier {
     fail error.conflict("the dump has these labels already", code: "same_labels")
   }
 
-  refuse_dot_segment(relabeled.model)  // The old dump may be from before this limit.
+  // The old dump may be from before this limit.
+  sent_labels.refuse_dot_segment(relabeled.model)
 
   // This is asked first, since a new repaired dump withdraws its copies for another reason.
   needs_withdrawal = earlier.condition is :healthy and not state.withdrawals.has(id)
