@@ -6,8 +6,8 @@ Each holds at the moment of saving, whatever came in while the request was being
 1. Bytes that the map gives to the unit come from the customer's own dump, at the same offsets.
 2. A byte is never overwritten on too little evidence, and every stretch that couldn't be judged is
    listed.
-3. A map is shaped only by its evidence, and a donor is one of that: a healthy dump of the same
-   model and length, which fails none of the map's checksums.
+3. Only a healthy dump of the same model and length that passes the map's checksums shapes that map,
+   or serves as a donor.
 4. An uploaded original never changes, and is never lost.
 5. A repaired file never counts as evidence.
 6. Only a senior technician corrects a map, and the correction wins over what was learned. Nothing
@@ -25,52 +25,52 @@ Each holds at the moment of saving, whatever came in while the request was being
     is saved.
 
 ## Other rules
+**People**
 - A server is one shop, and all of its people see every dump, map and repair.
 - A senior or an owner gives roles up to their own. A senior changes or removes only technicians,
   and an owner anyone but themselves, even the first owner. What a removed person saved stays, under
   their name.
-- Nobody is forced to change a first password.
+
+**Uploads**
 - A model or a serial is 1 to 100 printable ASCII characters. It's trimmed and put in capitals.
   A new dump's model can't have a part that a path would read as `.` or `..`, as `WM-100/..` has.
 - An upload's body is the dump itself. A multipart form, a compressed body or one with a
   Content-Range gets 415 `not_raw`.
-- A value with no name in the query of /dumps, as in `&=D1`, gets 400 `unknown_name` with no
-  `field`. A name that's sent twice gets 400. Other routes ignore their queries.
-- Dumps that share a serial, or have the same bytes, count as one board, and so do those that a
-  chain of such dumps in the evidence links, in any order of upload. Their differences still count.
-  Identical dumps are one board whatever their serials, so a model with no unit bytes stays unknown
-  until a senior corrects its map.
-- A withdrawal covers one upload, so the same bytes are evidence again if they're uploaded again as
-  healthy.
-- Only a dump that's labeled damaged can be repaired. If no donor is named, it's the newest dump in
-  evidence.
-- A repair's last refusals are, in order: `map_changed`, `still_evidence`, `bad_checksum` and
-  `same_board`. So a copy, or a read of the same board, that arrives while the repair is being
-  worked out gives `map_changed`. A relabeling of the damaged dump meanwhile gives `relabeled`.
-- An upload as healthy gets 409 `repaired` if it has the bytes of any repaired dump, or the model
-  and serial of one. A healthy dump that was saved before its board's repair stays evidence, even if
-  the repair gives the same bytes.
-- An upload as repaired withdraws every healthy dump that has its bytes, in the uploader's name,
-  unless a repaired dump had them already. A senior can reinstate one that's a true original, as
-  when it was copied onto a board by hand.
-- A relabeling follows both of those rules, as an upload with its new labels would. So bytes that
-  were once labeled repaired can't become healthy. Where it withdraws copies, only the old dump gets
-  the reason `relabeled as ID`.
-- A relabeling's refusals are, in order: 403, 400 for what was sent, 404, `relabeled`,
-  `same_labels` and `repaired`. A model that's carried over has to meet today's limits too, or it
-  gets 400 after `same_labels`.
+- Names in the query of /dumps are compared exactly, after percent-decoding, and `field` gives the
+  first unknown one. A stray `&` is no name, but a value with no name, as in `&=D1`, gets
+  `unknown_name` with no `field`. A name that's sent twice gets 400. Other routes ignore their
+  queries.
+- An upload as damaged withdraws nothing, since a broken board may have sound memory.
+
+**Repair files**
+- An upload or a relabeling that would make a repaired file or board healthy gets 409 `repaired`.
+- When one withdraws the copies of a repaired dump, it does so in its sender's name, and withdraws
+  failing copies too. A repair withdraws nothing, even if its file is the same as a healthy dump.
+
+**Relabeling**
+- Its refusals are, in order: 403, 400 for a bad label or any other field, 404, 409 `relabeled`,
+  409 `same_labels` if no label would change, and 409 `repaired`. A model that's carried over has to
+  meet today's limits too, or it gets 400 after `same_labels`.
+- Its new dump is the newest. Where it withdraws copies, only the old dump gets the reason
+  `relabeled as ID`.
 - A senior can reinstate a dump that was relabeled. It can then be evidence again, but keeps its
   `relabeled_as`, and the new dump is left as it is.
-- A correction holds whatever dumps come later. Where two overlap, the later wins. A map needs some
-  evidence before it can be corrected, and can have 1,000 corrections. A reason can have 2,000
-  bytes.
-- A repair that's saved stays as it is when its map changes. If the map changes while one is being
-  worked out, it gets 409 `map_changed`, and can be asked for again.
-- A checksum that's declared or removed while a repair is being worked out gives `map_changed`. The
-  upload or withdrawal of a failing dump doesn't, since that dump isn't evidence.
-- A failing dump links no boards, causes no `still_evidence` or `same_board`, and has no say in
-  whether a new checksum agrees. A map whose healthy dumps all fail has no evidence, so it takes no
-  correction or checksum, though those that it has can be removed.
-- An upload as repaired withdraws failing copies too, so removing a checksum doesn't bring them back.
+
+**Maps**
+- Dumps that count as one board still show which bytes vary. Identical dumps are one board whatever
+  their serials, so a model with no unit bytes stays unknown until a senior corrects its map.
+- A withdrawal covers one upload, so the same bytes are evidence again if they're uploaded again as
+  healthy.
+- A correction holds whatever dumps come later, and a map can have 1,000. The reason for a
+  correction or a withdrawal can have 2,000 bytes.
+- A map with no evidence takes no correction or checksum, even if that's because its healthy dumps
+  all fail. Those that it has can still be removed.
 - The same checksum can be declared twice, and each counts toward the 32. A negative `start`, `end`
   or `at` in one gets `bad_stretch`.
+
+**Repairs**
+- `relabeled` comes straight after the 404 for an unknown dump, and is also the answer if the
+  damaged dump is relabeled while its repair is being worked out.
+- Any change meanwhile to the map's evidence, corrections or checksums gives `map_changed`, even
+  the arrival of a copy or of a read of the same board. The upload or withdrawal of a failing dump
+  doesn't, since that dump isn't evidence.
