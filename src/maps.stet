@@ -201,6 +201,7 @@ fn save_checksum(
   known: Verdicts,
   allow_failing: Bool,
 ) {
+  // The proof of `State.rules` can't see what the route checked before its change.
   require checksum.fits(layout.length)
 
   // The harm: a dump that leaves the evidence may be the one that showed a byte to be the unit's.
